@@ -1,0 +1,108 @@
+// Drives the syringe and its valve, and counts what reaches the sample.
+import ./fault { Fault }
+import ./hardware { Delay, Outlet, Plunger, Valve, stroke }
+
+// Gears with more steps of slack than this are worn out.
+pub const max_slack = 200
+
+const valve_poll_interval = 20ms
+const max_valve_polls = 150
+
+// The plunger may start anywhere, so the syringe counts as empty until it has been filled once.
+pub type Burette {
+  pub readonly delivered: Size = 0,  // Steps that pushed liquid into the sample.
+  pub readonly fills: Size = 0,
+  pub readonly slack_taken_up: Size = 0,  // Steps that moved no liquid, over all the fills.
+  steps_left: Int where 0 <= it < stroke = 0,
+}
+
+pub fn Burette.new() -> Burette { Burette {} }
+
+// The valve has been seen at this outlet since it was last told to turn, and was sent there.
+pub spec fn is_seated_at(outlet: Outlet) -> Bool {
+  (last Valve.turn(outlet) returned _)
+    and (last Valve.seated returned some(outlet))
+    and after Valve.turn(_) returned _ { Valve.seated called }
+}
+
+// Since its last pull, the plunger has been seen at the full mark and then off it. Only a push can
+// have moved it, so the gears are bearing on it.
+pub spec fn is_slack_taken_up() -> Bool {
+  (Plunger.is_full returned true)
+    and (last Plunger.is_full returned false)
+    and after Plunger.pull() returned _ { Plunger.is_full returned true }
+}
+
+// The next push will go into the sample, or else the syringe counts as empty.
+pub spec fn Burette.is_ready(self) -> Bool {
+  @steps_left == 0 or (is_seated_at(:sample) and is_slack_taken_up())
+}
+
+// The number of steps so far that the motor has made for the sample.
+pub spec fn steps_into_sample() -> Int {
+  push_into_sample.calls.count(call => call.result is not none)
+}
+
+// Adds this many steps of titrant to the sample, and refills whenever the syringe is empty.
+pub fn Burette.dispense(edit self, steps: Size) {
+  // The count is right even if a fault cuts the dose short.
+  claim @delivered == old @delivered + steps_into_sample()
+  claim if succeeds { steps_into_sample() == steps } else { steps_into_sample() < steps }
+
+  for _ in 0..steps {
+    if @steps_left == 0 { @refill() }
+    push_into_sample()
+    @steps_left -= 1
+    @delivered += 1
+  }
+}
+
+// Leaves the sample alone, since the plunger only moves while the valve is open to the bottle.
+fn Burette.refill(edit self) {
+  claim before Plunger.pull() { is_seated_at(:bottle) }
+  claim before Plunger.push() { is_seated_at(:bottle) }
+
+  turn_valve(:bottle)
+  draw_until_full()
+  @slack_taken_up += take_up_slack()
+  turn_valve(:sample)
+  @fills += 1
+  @steps_left = stroke - 1  // Leaving the full mark sent one step back to the bottle.
+}
+
+fn turn_valve(to: Outlet) {
+  Valve.turn(to)
+  for _ in 0..max_valve_polls {
+    if Valve.seated() == to { return }
+    Delay.wait(valve_poll_interval)
+  }
+
+  fail Fault.valve_stuck(to)
+}
+
+fn draw_until_full() {
+  for _ in 0..2 * stroke {
+    if Plunger.is_full() { return }
+    if Plunger.pull() is :stalled { fail Fault.motor_stalled }
+  }
+
+  fail Fault.never_full
+}
+
+// Pushes until the plunger leaves the full mark, and returns how many steps moved nothing. The
+// slack is measured each time, since a fixed allowance would go wrong as the gears wear.
+fn take_up_slack() -> Size {
+  for slack in 0..=max_slack {
+    if Plunger.push() is :stalled { fail Fault.motor_stalled }
+    if not Plunger.is_full() { return slack }
+  }
+
+  fail Fault.too_much_slack
+}
+
+fn push_into_sample() {
+  claim Plunger.push.calls.size == 1
+  claim succeeds == (Plunger.push returned :stepped)
+
+  if Plunger.push() is :stalled { fail Fault.motor_stalled }
+}

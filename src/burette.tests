@@ -1,0 +1,61 @@
+import ./bench { Bench, Breakdown, Setup }
+
+type Slack = Int where 0 <= it <= max_slack
+type Dose = Int where 0 <= it <= 12_000
+
+// What the driver counted, beside what really happened.
+type Trial { burette: Burette, poured: Int, fault: Fault? }
+
+fn dispense_all(setup: Setup, doses: [Int]) -> Trial {
+  var bench = Bench.new(setup), burette = Burette.new(), fault: Fault? = none
+  with Plunger, Valve, Delay = edit bench {
+    {
+      for dose in doses { burette.dispense(dose) }
+    } catch e {
+      fault = e
+    }
+  }
+
+  Trial { burette, poured: bench.steps_in_sample, fault }
+}
+
+test "every step is accounted for, whatever the slack" (slack: Slack, doses: [Dose; 3]) {
+  trial = dispense_all(Setup { slack }, doses.map(dose => Int(dose)))
+  expect trial.fault is none
+  expect trial.poured == doses.sum() and trial.burette.delivered == trial.poured
+  expect trial.burette.slack_taken_up == slack * trial.burette.fills
+}
+
+test "the syringe is refilled only when it's empty and more is wanted" {
+  (doses, fills) = each(([0, 0], 0), ([1, 0], 1), ([9998, 1], 1), ([9999, 1], 2), ([1, 19_998], 3))
+  trial = dispense_all(Setup {}, doses)
+  expect trial.burette.fills == fills and trial.poured == doses.sum()
+}
+
+test "worn gears are refused before anything is poured" {
+  (slack, fault) = each((201, Fault.too_much_slack), (50_000, Fault.never_full))
+  trial = dispense_all(Setup { slack }, [10])
+  expect trial.fault == fault and trial.poured == 0 and trial.burette.delivered == 0
+}
+
+test "a valve that jams is reported, on either turn" {
+  (breaks_at, to) = each((0s, Outlet.bottle), (5s, Outlet.sample))
+  trial = dispense_all(Setup { breakdown: :valve, breaks_at }, [10])
+  expect trial.fault == Fault.valve_stuck(to) and trial.poured == 0
+}
+
+test "a stall partway through a dose counts only the steps before it" {
+  // The first fill takes 11.275 s, and each step takes 1 ms.
+  trial = dispense_all(Setup { breakdown: :motor, breaks_at: 11_376ms }, [500])
+  expect trial.fault == Fault.motor_stalled
+  expect trial.poured == 100 and trial.burette.delivered == 100
+}
+
+test "the count is right whenever the valve or the motor breaks" {
+  breakdown = each(Breakdown.valve, Breakdown.motor)
+
+  // Among these are times in each turn, draw, take-up and dose of two fills.
+  breaks_at = 1ms * each(300, 5000, 10_650, 11_000, 15_000, 21_500, 25_000, 31_930, 32_300)
+  trial = dispense_all(Setup { breakdown, breaks_at }, [7000, 7000])
+  expect trial.fault is not none and trial.burette.delivered == trial.poured
+}

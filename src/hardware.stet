@@ -1,0 +1,31 @@
+// The instrument as its firmware sees it. The drivers reach it only through these ports.
+
+pub const steps_per_ml = 2000
+
+// The steps from a full syringe to an empty one, which is 5 mL.
+pub const stroke = 10_000
+
+// A stepper motor drives the plunger through gears. After the motor reverses, its first steps only
+// cross the gears' slack, and move no liquid. A step that stalls moves nothing at all.
+pub port Plunger {
+  push() -> stepped | stalled
+  pull() -> stepped | stalled
+
+  // A switch on the plunger itself, which is closed only when it's drawn all the way back.
+  is_full() readonly -> Bool
+}
+
+pub type Outlet = bottle | sample
+
+// Connects the syringe to the bottle of titrant, or to the tip that's in the sample.
+pub port Valve {
+  // Only starts the turn. For a moment afterward, `seated` may still give the old outlet.
+  turn(to: Outlet)
+
+  // Returns none between the outlets.
+  seated() readonly -> Outlet?
+}
+
+pub port Delay {
+  wait(time: Duration)
+}
