@@ -1,17 +1,32 @@
 // The simulated instrument. It knows where every step of liquid really went, and it panics if a
 // driver does something that would damage a real one. Its time is simulated too.
-import ./hardware { Delay, Outlet, Plunger, Valve, stroke }
+import random
+import ./hardware { Delay, Microvolts, Outlet, Plunger, Probe, Valve, Vessel }
+import ./hardware { full_scale, ideal_slope, stroke }
 
 const step_time = 1ms
 const valve_turn_time = 600ms
 const valve_sensor_lag = 50ms  // How long the sensor still shows the outlet that the valve left.
+const drift_per_second = 2.0   // Millivolts, once the probe has begun to drift.
 
 pub type Breakdown =
-  | valve  // jams between its outlets
-  | motor  // stalls
+  | valve   // jams between its outlets
+  | motor   // stalls
+  | drift   // the probe's reading keeps sliding
+  | freeze  // the probe stops responding
+  | cable   // the probe comes unplugged
 
 // How the instrument is built, and what's going to go wrong with it.
-pub data Setup { slack: Size = 37, breakdown: Breakdown? = none, breaks_at: Duration = 0s }
+pub data Setup {
+  slack: Size = 37,
+  probe_slope: F64 = 98.5,     // Percent of the ideal.
+  probe_offset: F64 = 6.0,     // Millivolts at pH 7.
+  probe_lag: Duration = 1.5s,  // The time constant of its response.
+  probe_noise: F64 = 0.03,     // The standard deviation of a reading, in millivolts.
+  seed: Int = 1,
+  breakdown: Breakdown? = none,
+  breaks_at: Duration = 0s,
+}
 
 type Turn { from: Outlet, started: Duration }
 
@@ -23,9 +38,12 @@ pub type Bench {
   gap: Size = 0,  // How many pushes it would take for the gears to reach the plunger.
   outlet: Outlet = :sample,  // Where the valve is, or where it's going.
   turning: Turn? = none,
+  vessel: Vessel? = none,  // The probe starts in its storage cap.
+  millivolts: F64 = 0.0,   // What the probe shows so far, before any noise.
+  noise: random.Rng,
 }
 
-pub fn Bench.new(setup: Setup) -> Bench { Bench { setup } }
+pub fn Bench.new(setup: Setup) -> Bench { Bench { setup, noise: random.new(setup.seed) } }
 
 fn Bench.has_broken(self, part: Breakdown) -> Bool {
   @setup.breakdown == part and @elapsed >= @setup.breaks_at
@@ -88,6 +106,47 @@ pub Bench is Valve {
   }
 }
 
+fn Bench.true_ph(self, vessel: Vessel) -> F64 {
+  match vessel {
+    :buffer_4 => 4.0
+    :buffer_10 => 10.0
+    :sample => 7.0
+  }
+}
+
+// Moves the probe's voltage part of the way to the one that it will settle at.
+fn Bench.let_probe_respond(edit self, time: Duration) {
+  vessel = @vessel else return
+  if @has_broken(:freeze) { return }
+  slope = F64(ideal_slope) / 1000.0 * @setup.probe_slope / 100.0
+  settled = @setup.probe_offset + (7.0 - @true_ph(vessel)) * slope
+  remaining = if @setup.probe_lag > 0s {
+    (-time.float_seconds() / @setup.probe_lag.float_seconds()).exp()
+  } else {
+    0.0
+  }
+
+  @millivolts = settled + (@millivolts - settled) * remaining
+}
+
+pub Bench is Probe {
+  fn dip(edit self, into: Vessel) { @vessel = into }
+
+  fn read(edit self) -> Microvolts {
+    if @has_broken(:cable) { return -full_scale }
+    var shown = @millivolts + @noise.normal() * @setup.probe_noise
+    if @has_broken(:drift) {
+      shown -= (@elapsed - @setup.breaks_at).float_seconds() * drift_per_second
+    }
+
+    (shown * 1000.0).round().to_int_clamped(-full_scale, full_scale)  // The converter saturates.
+  }
+}
+
+// The probe only catches up during a wait, and not while the motor runs, which is the harder case.
 pub Bench is Delay {
-  fn wait(edit self, time: Duration) { @pass_time(time) }
+  fn wait(edit self, time: Duration) {
+    @pass_time(time)
+    @let_probe_respond(time)
+  }
 }

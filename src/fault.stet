@@ -1,4 +1,12 @@
 // The reasons that a test can end with no result.
-import ./hardware { Outlet }
+import ./hardware { Outlet, Vessel }
 
-pub type Fault = valve_stuck(Outlet) | motor_stalled | never_full | too_much_slack
+pub type Fault =
+  | valve_stuck(Outlet)
+  | motor_stalled
+  | never_full
+  | too_much_slack
+  | never_settled(Vessel)
+  | bad_slope(span: Int)     // The microvolts between the two buffers.
+  | bad_offset(offset: Int)  // The microvolts at pH 7.
+  | off_scale

@@ -26,6 +26,21 @@ pub port Valve {
   seated() readonly -> Outlet?
 }
 
+pub type Vessel = buffer_4 | buffer_10 | sample
+
+// The converter reads up to a volt either way, and anything beyond that as the end of its range.
+pub const full_scale = 1_000_000
+pub type Microvolts = Int where -full_scale <= it <= full_scale
+
+// An ideal probe gives 0 at pH 7, and falls by this many microvolts for each pH above it.
+pub const ideal_slope = 59_160
+
+// A glass electrode. Its reading is noisy, and trails behind the liquid that it's in.
+pub port Probe {
+  dip(into: Vessel)
+  read() -> Microvolts
+}
+
 pub port Delay {
   wait(time: Duration)
 }

@@ -1,0 +1,89 @@
+// Waits for the probe to settle, calibrates it, and turns its voltage into a pH.
+import ./fault { Fault }
+import ./hardware { Delay, Microvolts, Probe, Vessel, full_scale, ideal_slope }
+
+pub type Ph = Decimal(3)
+
+// The probe has settled once it stays within 0.5 mV for 3 s. It's given a minute to do that.
+const read_interval = 100ms
+const reads_per_window = 30
+const max_spread = 500
+const max_windows = 20
+
+// The ideal microvolts between pH 4 and pH 10.
+pub const ideal_span = 6 * ideal_slope
+
+// A probe passes with 95% to 105% of the ideal slope, and at most 30 mV at pH 7.
+spec fn is_within_tolerance(at_4: Int, at_10: Int) -> Bool {
+  337_212 <= at_4 - at_10 <= 372_708 and -60_000 <= at_4 + at_10 <= 60_000
+}
+
+// Only a probe that passed has one of these, and nothing else can give a pH.
+pub type Calibration { at_4: Microvolts, at_10: Microvolts }
+  claim is_within_tolerance(@at_4, @at_10)
+
+fn Calibration.from_buffers(at_4: Microvolts, at_10: Microvolts) -> Calibration {
+  claim succeeds == is_within_tolerance(at_4, at_10)
+  claim if succeeds { result.at_4 == at_4 and result.at_10 == at_10 }
+
+  span = at_4 - at_10
+  if not (95 * ideal_span <= 100 * span <= 105 * ideal_span) { fail Fault.bad_slope(span) }
+  if (at_4 + at_10).abs() > 2 * 30_000 { fail Fault.bad_offset((at_4 + at_10) / 2) }
+  Calibration { at_4, at_10 }
+}
+
+pub fn Calibration.span(self) -> Int { @at_4 - @at_10 }
+pub fn Calibration.offset(self) -> Int { (@at_4 + @at_10) / 2 }
+
+// Returns none if no liquid could give this reading, as when the probe is unplugged.
+fn Calibration.ph(self, reading: Microvolts) -> Ph? {
+  ph = Ph.units(4000 + ((@at_4 - reading) * 6000).floor_div(@span()))
+  if 0 <= ph <= 14 { ph } else { none }
+}
+
+// Calibrates the probe in the two buffers, and leaves it in the sample.
+pub fn calibrate() -> Calibration {
+  Probe.dip(:buffer_4)
+  at_4 = read_settled(:buffer_4)
+  Probe.dip(:buffer_10)
+  at_10 = read_settled(:buffer_10)
+  calibration = Calibration.from_buffers(at_4, at_10)
+  Probe.dip(:sample)
+  calibration
+}
+
+pub fn Calibration.measure_sample(self) -> Ph {
+  @ph(read_settled(:sample)) else fail Fault.off_scale
+}
+
+fn read_settled(vessel: Vessel) -> Microvolts {
+  claim if succeeds { last read_window returned some(result) }
+
+  for _ in 0..max_windows {
+    if read_window() is some(mean) { return mean }
+  }
+
+  fail Fault.never_settled(vessel)
+}
+
+// Watches the probe for one window, and returns its mean if it held steady throughout.
+fn read_window() -> Microvolts? {
+  claim Probe.read.calls.size == 30
+  claim if result is some(mean) {
+    every Probe.read() returned reading { mean - 500 <= reading <= mean + 500 }
+  }
+
+  var low = full_scale, high = -full_scale, sum = 0
+  for count in 0..reads_per_window {
+    invariant count * low <= sum <= count * high
+    invariant every Probe.read() returned reading { low <= reading <= high }
+
+    Delay.wait(read_interval)
+    reading = Probe.read()
+    low = min(low, reading)
+    high = max(high, reading)
+    sum += reading
+  }
+
+  if high - low <= max_spread { sum / reads_per_window } else { none }
+}
