@@ -1,8 +1,9 @@
 // The simulated instrument. It knows where every step of liquid really went, and it panics if a
 // driver does something that would damage a real one. Its time is simulated too.
 import random
+import ./chemistry { Sample }
 import ./hardware { Delay, Microvolts, Outlet, Plunger, Probe, Valve, Vessel }
-import ./hardware { full_scale, ideal_slope, stroke }
+import ./hardware { full_scale, ideal_slope, steps_per_ml, stroke }
 
 const step_time = 1ms
 const valve_turn_time = 600ms
@@ -16,8 +17,9 @@ pub type Breakdown =
   | freeze  // the probe stops responding
   | cable   // the probe comes unplugged
 
-// How the instrument is built, and what's going to go wrong with it.
+// What's in the beaker, how the instrument is built, and what's going to go wrong with it.
 pub data Setup {
+  sample: Sample = Sample {},
   slack: Size = 37,
   probe_slope: F64 = 98.5,     // Percent of the ideal.
   probe_offset: F64 = 6.0,     // Millivolts at pH 7.
@@ -110,7 +112,7 @@ fn Bench.true_ph(self, vessel: Vessel) -> F64 {
   match vessel {
     :buffer_4 => 4.0
     :buffer_10 => 10.0
-    :sample => 7.0
+    :sample => @setup.sample.ph_after(F64(@steps_in_sample) / F64(steps_per_ml))
   }
 }
 

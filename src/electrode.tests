@@ -1,4 +1,5 @@
 import ./bench { Bench, Setup }
+import ./chemistry { Acid, Sample }
 
 fn calibrate_on(setup: Setup) -> Calibration {
   var bench = Bench.new(setup)
@@ -54,4 +55,20 @@ test "a pH is read off the line through the buffers, and only from 0 to 14" {
   expect line.ph(190_000) == 4.0 and line.ph(10_000) == 7.0 and line.ph(-170_000) == 10.0
   expect line.ph(430_000) == 0.0 and line.ph(430_001) is none
   expect line.ph(-410_000) == 14.0 and line.ph(-410_060) is none
+}
+
+test "the sample's pH is measured truly, even by a slow probe that's well off the ideal" {
+  sample = Sample { acid: each(Acid.all) }
+  var bench = Bench.new(Setup { sample, probe_slope: 96.0, probe_offset: -25.0, probe_lag: 5s })
+  ph = with Probe, Delay = edit bench { calibrate().measure_sample() }
+  expect (F64(ph.units) / 1000.0 - sample.ph_after(0.0)).abs() < 0.02
+}
+
+test "a probe that's unplugged after calibration is off the scale" {
+  var bench = Bench.new(Setup { breakdown: :cable, breaks_at: 1m })
+  with Probe, Delay = edit bench {
+    calibration = calibrate()
+    Delay.wait(1m)
+    expect calibration.measure_sample() fails :off_scale
+  }
 }

@@ -1,0 +1,48 @@
+// The simulated sample: an acid in water at 25 °C, titrated with sodium hydroxide. The solution is
+// taken to be ideal, and free of carbon dioxide.
+
+const water_ml = 50.0
+const titrant_molarity = 0.1
+const water_product = 1e-14
+
+// Each acid has a pKa for each proton that it can give up.
+pub table Acid | pkas: [F64] {
+  hydrochloric | [-6.3]
+  lactic       | [3.86]
+  acetic       | [4.76]
+  tartaric     | [2.98, 4.34]
+  citric       | [3.13, 4.76, 6.40]
+  boric        | [9.24]
+}
+
+pub data Sample { acid: Acid = :acetic, millimoles: F64 = 1.25 }
+
+// The average number of protons that a molecule has given up at this pH.
+fn Acid.protons_lost(self, ph: F64) -> F64 {
+  var share = 1.0, total = 1.0, lost = 0.0
+  for index, pka in @pkas {
+    share *= F64(10).pow(ph - pka)
+    total += share
+    lost += F64(index + 1) * share
+  }
+
+  lost / total
+}
+
+// Finds, by bisection, the pH at which the solution's charges balance.
+pub fn Sample.ph_after(self, titrant_ml: F64) -> F64 {
+  total_ml = water_ml + titrant_ml
+  sodium = titrant_molarity * titrant_ml / total_ml
+  acid = @millimoles / total_ml
+
+  var low = -2.0, high = 14.0
+  while high - low > 1e-6 {
+    ph = (low + high) / 2.0
+    hydrogen = F64(10).pow(-ph)
+    positive = sodium + hydrogen
+    negative = water_product / hydrogen + acid * @acid.protons_lost(ph)
+    if positive > negative { low = ph } else { high = ph }
+  }
+
+  (low + high) / 2.0
+}
