@@ -1,0 +1,115 @@
+// What the curve says: how large the next dose can be, and where the end point is.
+import ./electrode { Ph }
+
+// A dose is 0.005 mL to 1 mL.
+pub const min_dose = 10
+const max_dose = 2000
+
+// Each dose aims to change the pH by this much. On the way to the jump, the last dose's slope
+// always understates the next one's, and with an aim above about 0.16 the doses shrink too late.
+const target_rise: Ph = 0.1
+
+// A dose of more than 0.05 mL doesn't locate a jump well enough to report.
+const max_end_dose = 100
+
+// The sample's pH once this many steps had gone into it.
+pub data Point { steps: Size, ph: Ph }
+
+pub data Dose { from: Point, to: Point } where from.steps < to.steps
+
+pub fn Dose.steps(self) -> Int {
+  claim @from.steps + result == @to.steps
+
+  @to.steps - @from.steps
+}
+
+// The change in pH, in thousandths.
+fn Dose.rise(self) -> Int { (@to.ph - @from.ph).units }
+
+// The same two amounts for claims, which then share no arithmetic with the code.
+spec fn width(dose: Dose) -> Int { dose.to.steps - dose.from.steps }
+spec fn height(dose: Dose) -> Int { dose.to.ph.units - dose.from.ph.units }
+
+// It's at most twice the last dose, so that one flat reading can't cause a leap, and at the last
+// dose's slope it would change the pH by at most 0.1.
+spec fn is_cautious(steps: Int, recent: Dose) -> Bool {
+  steps <= 2 * width(recent) and steps * height(recent).abs() <= 100 * width(recent)
+}
+
+// Returns the size of the next dose, in steps.
+pub fn dose_after(recent: Dose) -> Size {
+  claim 10 <= result <= 2000
+  claim result == 10 or is_cautious(result, recent)
+  claim result == 2000 or not is_cautious(result + 1, recent)  // It's no smaller than it has to be.
+
+  var steps = min(2 * recent.steps(), max_dose)
+  if recent.rise() != 0 {
+    steps = min(steps, target_rise.units * recent.steps() / recent.rise().abs())
+  }
+
+  max(steps, min_dose)
+}
+
+pub spec fn is_at_least_as_steep(dose: Dose, other: Dose) -> Bool {
+  height(dose) * width(other) >= height(other) * width(dose)
+}
+
+proof fn steepness_is_transitive(a: Dose, b: Dose, c: Dose) {
+  claim if is_at_least_as_steep(a, b) and is_at_least_as_steep(b, c) { is_at_least_as_steep(a, c) }
+}
+
+// Returns the position of the steepest dose. Of several that are equally steep, it's the first.
+fn find_steepest(doses: [Dose]) -> Size? {
+  claim (result is none) == doses.is_empty()
+  claim if result is some(at) {
+    at < doses.size and every other in doses { is_at_least_as_steep(doses[at], other) }
+  }
+
+  if doses.is_empty() { return none }
+  var steepest = 0
+  for at, dose in doses {
+    invariant 0 <= steepest < doses.size
+    invariant every earlier in 0..at { is_at_least_as_steep(doses[steepest], doses[earlier]) }
+
+    best = doses[steepest]
+    if dose.rise() * best.steps() > best.rise() * dose.steps() {
+      prove every earlier in 0..at { is_at_least_as_steep(dose, doses[earlier]) } by {
+        steepness_is_transitive(dose, best, doses[earlier])
+      }
+
+      steepest = at
+    }
+  }
+
+  steepest
+}
+
+fn Dose.is_under_half_as_steep(self, peak: Dose) -> Bool {
+  2 * @rise() * peak.steps() < peak.rise() * @steps()
+}
+
+// Returns the steepest dose, if it's a clear jump: a small dose that raised the pH, with a much
+// flatter one somewhere on each side. A very weak acid is steepest at the very start, and a probe
+// that lurches during a large dose says little about the sample.
+pub fn find_jump(doses: [Dose]) -> Dose? {
+  claim if result is some(jump) {
+    doses.has(jump) and every other in doses { is_at_least_as_steep(jump, other) }
+  }
+
+  claim if result is some(jump) { width(jump) <= 100 and height(jump) > 0 }
+
+  at = try find_steepest(doses)
+  peak = doses[at]
+  is_clear = peak.rise() > 0
+    and peak.steps() <= max_end_dose
+    and doses[..at].any(dose => dose.is_under_half_as_steep(peak))
+    and doses[at + 1..].any(dose => dose.is_under_half_as_steep(peak))
+  if is_clear { peak } else { none }
+}
+
+// The steps that had gone into the sample halfway through the dose.
+pub fn Dose.middle(self) -> Size {
+  claim result == (@from.steps + @to.steps) / 2
+
+  @from.steps + @steps() / 2
+}

@@ -1,0 +1,51 @@
+// Builds a curve from each dose's steps and its rise in thousandths of a pH.
+fn doses_of(shape: [(Int, Int)]) -> List<Dose> {
+  var doses = List<Dose>(), from = Point { steps: 0, ph: 3 }
+  for (steps, rise) in shape {
+    to = Point { steps: from.steps + steps, ph: from.ph + Ph.units(rise) }
+    doses.push(Dose { from, to })
+    from = to
+  }
+
+  doses
+}
+
+fn next_after(steps: Int, rise: Int) -> Int { dose_after(doses_of([(steps, rise)])[0]) }
+fn end_point(shape: [(Int, Int)]) -> Int? { find_jump(doses_of(shape)).map(jump => jump.middle()) }
+
+test "doses double on a flat curve, up to 1 mL" {
+  expect next_after(10, 0) == 20 and next_after(600, 5) == 1200 and next_after(1200, 5) == 2000
+}
+
+test "doses shrink on a steep curve, down to 0.005 mL" {
+  expect next_after(2000, 100) == 2000 and next_after(2000, 250) == 800
+  expect next_after(20, 3000) == 10
+}
+
+test "a falling pH calls for as much care as a rising one" { expect next_after(2000, -250) == 800 }
+
+test "the end point is the middle of the steepest dose, and not of the largest rise" {
+  expect end_point([(1000, 900), (20, 300), (11, 200), (1000, 900)]) == 1025
+}
+
+test "of two equally steep doses, the first is the jump" {
+  expect end_point([(1000, 100), (10, 500), (20, 1000), (1000, 100)]) == 1005
+}
+
+test "a curve that's empty, flat, straight or falling has no jump" {
+  expect end_point([]) is none and end_point([(10, 500)]) is none
+  expect end_point([(10, 0), (10, 0), (10, 0)]) is none
+  expect end_point([(10, 100), (10, 101), (10, 100)]) is none
+  expect end_point([(10, -500), (10, -1), (10, -500)]) is none
+}
+
+test "a jump needs a dose that's under half as steep on each side" {
+  expect end_point([(10, 249), (10, 500), (10, 249)]) == 15
+  expect end_point([(10, 250), (10, 500), (10, 249)]) is none
+  expect end_point([(10, 249), (10, 500), (10, 250)]) is none
+}
+
+test "a jump inside a dose of more than 0.05 mL isn't located" {
+  expect end_point([(1000, 10), (100, 5000), (1000, 10)]) == 1050
+  expect end_point([(1000, 10), (101, 5000), (1000, 10)]) is none
+}
