@@ -10,3 +10,5 @@ pub type Fault =
   | bad_slope(span: Int)     // The microvolts between the two buffers.
   | bad_offset(offset: Int)  // The microvolts at pH 7.
   | off_scale
+  | beaker_full
+  | no_clear_jump

@@ -1,0 +1,99 @@
+// Runs one test from start to finish: calibrate, dose until the sample is alkaline, find the jump.
+import ./burette { Burette, is_seated_at, is_slack_taken_up, steps_into_sample }
+import ./curve { Dose, Point, is_at_least_as_steep }
+import ./electrode { Calibration, Ph }
+import ./fault { Fault }
+import ./hardware { Plunger, Probe, steps_per_ml }
+
+// By this pH, the jump of any acid that's strong enough to titrate is well behind.
+pub const final_ph: Ph = 11
+
+// The titrant that the beaker has room for, in steps.
+pub const beaker_room = 100 * steps_per_ml
+
+// What a test has done so far. It's kept after a fault, so that it can still be printed.
+pub data Record {
+  calibration: Calibration? = none,
+  start: Point? = none,
+  doses: List<Dose> = [],
+  burette: Burette = Burette.new(),
+}
+
+// An end point is a number of steps into the sample.
+pub type Outcome = end_point(Size) | fault(Fault)
+
+pub data Test { record: Record, outcome: Outcome }
+
+pub fn run() -> Test {
+  // The plunger never moves while the valve is turning, and never draws from the sample.
+  claim before Plunger.push() { is_seated_at(:bottle) or is_seated_at(:sample) }
+  claim before Plunger.pull() { is_seated_at(:bottle) }
+
+  // Every step is either a refill's, which can't reach the sample, or one that's sure to.
+  claim never uses Plunger except [Burette.refill, burette.push_into_sample]
+  claim before burette.push_into_sample() { is_seated_at(:sample) and is_slack_taken_up() }
+
+  // The total is exactly the steps that reached the sample, and so is each point of the curve.
+  claim result.record.burette.delivered == steps_into_sample()
+  claim before measure(_, steps) { steps == steps_into_sample() }
+  claim every dose in result.record.doses {
+    measure returned dose.from and measure returned dose.to
+  }
+
+  // The beaker never overflows.
+  claim steps_into_sample() <= 200_000
+
+  // A probe that fails calibration, or never settles, gives no result. Nor is the sample spoiled
+  // before the probe has passed.
+  claim if result.outcome is :end_point(_) {
+    (Calibration.from_buffers returned _) and electrode.read_settled never failed
+  }
+
+  claim never uses Probe.read except [electrode.read_settled]
+  claim before Plunger.push() { Calibration.from_buffers returned _ }
+
+  // The result is the middle of the steepest dose, which is at most 0.05 mL.
+  claim if result.outcome is :end_point(steps) {
+    any jump in result.record.doses {
+      steps == (jump.from.steps + jump.to.steps) / 2
+        and jump.to.steps - jump.from.steps <= 100
+        and every other in result.record.doses { is_at_least_as_steep(jump, other) }
+    }
+  }
+
+  var record = Record {}
+  trace_curve(edit record) catch fault { return Test { record, outcome: :fault(fault) } }
+  jump = curve.find_jump(record.doses) else return Test { record, outcome: :fault(:no_clear_jump) }
+  Test { record, outcome: :end_point(jump.middle()) }
+}
+
+fn trace_curve(edit record: Record) {
+  proved require record.burette == Burette.new()
+
+  calibration = electrode.calibrate()
+  record.calibration = calibration
+  var latest = measure(calibration, record.burette.delivered)
+  record.start = latest
+
+  var wanted = curve.min_dose  // Nothing is known of the slope yet.
+  while latest.ph < final_ph {
+    invariant record.burette.is_ready()
+    invariant latest.steps == record.burette.delivered and wanted > 0
+    invariant record.burette.delivered == steps_into_sample()
+
+    room = beaker_room - record.burette.delivered
+    if room <= 0 { fail Fault.beaker_full }
+    record.burette.dispense(min(wanted, room))
+
+    dose = Dose { from: latest, to: measure(calibration, record.burette.delivered) }
+    record.doses.push(dose)
+    latest = dose.to
+    wanted = curve.dose_after(dose)
+  }
+}
+
+fn measure(calibration: Calibration, steps: Size) -> Point {
+  claim if succeeds { result.steps == steps }
+
+  Point { steps, ph: calibration.measure_sample() }
+}

@@ -1,0 +1,86 @@
+import ./bench { Bench, Breakdown, Setup }
+import ./chemistry { Acid, Sample }
+import ./hardware { Delay, Probe, Valve }
+
+type Micromoles = Int where 10 <= it <= 3000
+type Slack = Int where 0 <= it <= 200
+type Seconds = Int where 0 <= it <= 700
+
+// How many molecules of titrant it takes to neutralize one of the acid.
+table Titratable | acid: Acid    | protons: Int {
+  hydrochloric   | :hydrochloric | 1
+  lactic         | :lactic       | 1
+  acetic         | :acetic       | 1
+  tartaric       | :tartaric     | 2
+  citric         | :citric       | 3
+}
+
+// Runs a test, and checks its count against what really reached the beaker.
+fn run_on(setup: Setup) -> Test {
+  var bench = Bench.new(setup)
+  test = with Plunger, Valve, Probe, Delay = edit bench { run() }
+  expect test.record.burette.delivered == bench.steps_in_sample
+  test
+}
+
+// At 0.1 mol/L, a micromole of titrant is 20 steps. The answer has to be within 0.01 mL.
+fn expect_end_point(test: Test, micromoles: Int) {
+  :end_point(steps) = test.outcome else panic("no result: {test.outcome}")
+  expect (steps - 20 * micromoles).abs() <= 20
+}
+
+test "the end point is where the chemistry says" (
+  kind: Titratable,
+  micromoles: Micromoles,
+  slack: Slack,
+  seed: u8,
+) {
+  sample = Sample { acid: kind.acid, millimoles: F64(micromoles) / 1000.0 }
+  expect_end_point(run_on(Setup { sample, slack, seed }), micromoles * kind.protons)
+}
+
+test "slack makes no difference to the curve" {
+  expect run_on(Setup { slack: 0 }).record.doses == run_on(Setup { slack: 200 }).record.doses
+}
+
+test "doses are large far from neutral and smallest at the jump, so a test is short" {
+  sample = Sample { acid: each(:hydrochloric, :acetic), millimoles: 2.5 }
+  doses = run_on(Setup { sample }).record.doses
+  expect doses.size < 100  // It would take 5,000 of the smallest.
+  expect doses.any(dose => dose.steps() == 2000)
+  expect curve.find_jump(doses).map(jump => jump.steps()) == 10
+}
+
+test "a probe that fails calibration gives no result, and the sample is untouched" {
+  test = run_on(each(Setup { probe_slope: 90.0 }, Setup { probe_offset: 45.0 }))
+  expect test.outcome is :fault(:bad_slope(_) | :bad_offset(_))
+  expect test.record == Record {}
+}
+
+test "a breakdown partway through gives its fault, and keeps the curve so far" {
+  (breakdown, fault) = each(
+    (Breakdown.valve, Fault.valve_stuck(:bottle)),
+    (Breakdown.motor, Fault.motor_stalled),
+    (Breakdown.drift, Fault.never_settled(:sample)),
+    (Breakdown.cable, Fault.off_scale),
+    (Breakdown.freeze, Fault.beaker_full),
+  )
+
+  test = run_on(Setup { breakdown, breaks_at: 3m })
+  expect test.outcome == :fault(fault) and test.record.doses.size > 5
+}
+
+test "no breakdown, at any time, gives a wrong result" (breakdown: Breakdown, seconds: Seconds) {
+  test = run_on(Setup { breakdown, breaks_at: 1s * seconds })
+  if test.outcome is :end_point(_) { expect_end_point(test, 1250) }
+}
+
+test "too much acid fills the beaker exactly, and gives no result" {
+  test = run_on(Setup { sample: Sample { millimoles: 20.0 } })
+  expect test.outcome == :fault(:beaker_full) and test.record.burette.delivered == 200_000
+}
+
+test "plain water, or an acid that's too weak to jump, gives no result" {
+  sample = Sample { acid: :boric, millimoles: each(0.0, 0.5, 1.25, 8.0) }
+  expect run_on(Setup { sample }).outcome == :fault(:no_clear_jump)
+}
