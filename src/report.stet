@@ -1,0 +1,88 @@
+// Words a test's record for the person who ran it.
+import ./burette { Burette, max_slack }
+import ./electrode { Calibration, ideal_span }
+import ./fault { Fault }
+import ./hardware { Vessel, steps_per_ml }
+import ./titration { Outcome, Record, Test, beaker_room, final_ph }
+import ./volume { volume_of }
+
+type Tenths = Decimal(1)
+
+pub fn render(test: Test, elapsed: Duration) -> Text {
+  record = test.record
+  var sections = List<Text>()
+  if record.calibration is some(calibration) { sections.push(describe_probe(calibration)) }
+  if record.start is not none { sections.push(tabulate(record)) }
+  sections.push(describe_totals(record.burette, elapsed) + describe_outcome(test.outcome))
+  sections.join("\n")
+}
+
+fn describe_probe(calibration: Calibration) -> Text {
+  slope = slope_percent(calibration.span())
+  "Probe:      slope {slope}%, offset {offset_millivolts(calibration.offset())} mV\n"
+}
+
+// These two round away from the ideal, so that a probe that just fails doesn't seem to pass.
+fn slope_percent(span: Int) -> Tenths {
+  tenths = 1000 * span
+  Tenths.units(
+    if span < ideal_span { tenths.floor_div(ideal_span) } else { tenths.ceil_div(ideal_span) }
+  )
+}
+
+fn offset_millivolts(offset: Int) -> Tenths {
+  Tenths.units(offset.sign() * offset.abs().ceil_div(100))
+}
+
+fn tabulate(record: Record) -> Text {
+  var text = row("total mL", "dose mL", "pH")
+  if record.start is some(start) { text += row("{volume_of(start.steps)}", "", "{start.ph}") }
+  for dose in record.doses {
+    text += row("{volume_of(dose.to.steps)}", "{volume_of(dose.steps())}", "{dose.to.ph}")
+  }
+
+  text
+}
+
+fn row(total: Str, dose: Str, ph: Str) -> Text {
+  "{total.pad_start(8)} {dose.pad_start(9)} {ph.pad_start(8)}\n"
+}
+
+fn describe_totals(burette: Burette, elapsed: Duration) -> Text {
+  seconds = elapsed.seconds()
+  "Delivered:  {describe_volume(burette.delivered)}\n"
+    + "Fills:      {burette.fills}, with {count_steps(burette.slack_taken_up)} of slack taken up\n"
+    + "Time:       {seconds / 60} min {seconds % 60} s\n"
+}
+
+fn describe_outcome(outcome: Outcome) -> Text {
+  match outcome {
+    :end_point(steps) => "Faults:     none\nEnd point:  {describe_volume(steps)}\n"
+    :fault(fault) => "Fault:      {describe_fault(fault)}\nNo result.\n"
+  }
+}
+
+fn describe_volume(steps: Size) -> Text { "{volume_of(steps)} mL ({count_steps(steps)})" }
+fn count_steps(steps: Size) -> Text { "{steps} {if steps == 1 { "step" } else { "steps" }}" }
+
+fn describe_fault(fault: Fault) -> Text {
+  match fault {
+    :valve_stuck(outlet) => "the valve stuck while turning to the {outlet.name}"
+    :motor_stalled => "the syringe's motor stalled"
+    :never_full => "the plunger never reached the full mark"
+    :too_much_slack => "the gears have more than {max_slack} steps of slack"
+    :never_settled(vessel) => "the probe never settled in {describe_vessel(vessel)}"
+    :bad_slope(span) =>
+      "the probe failed calibration: its slope is {slope_percent(span)}%, and must be 95% to 105%"
+    :bad_offset(offset) => "the probe failed calibration: its offset is {offset_millivolts(offset)} mV, and must be within 30 mV"
+    :off_scale => "the probe's reading is outside pH 0 to 14"
+    :beaker_full => "the sample was still below pH {final_ph.to_int(:down)} after {beaker_room / steps_per_ml} mL, which fills the beaker"
+    :no_clear_jump => "the curve has no clear jump"
+  }
+}
+
+table describe_vessel(vessel: Vessel) -> Str {
+  :buffer_4  => "the pH 4 buffer"
+  :buffer_10 => "the pH 10 buffer"
+  :sample    => "the sample"
+}
