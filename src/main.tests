@@ -10,6 +10,7 @@ test "a good test ends with its totals and the end point" with scenarios {
     expect run.stdout.starts_with("Probe:      slope 98.4%, offset 6.0 mV\n\n")
     expect run.stdout.contains("total mL   dose mL       pH\n  0.0000              3.183\n")
     expect run.stdout.contains(" 12.4970    0.0050    8.241\n 12.5020    0.0050    8.724\n")
+    expect run.stdout.contains("\n 7 |{" ".repeat(60)}**\n")
     expect run.stdout.ends_with("""
       Delivered:  13.1685 mL (26337 steps)
       Fills:      3, with 111 steps of slack taken up

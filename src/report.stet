@@ -3,6 +3,7 @@ import ./burette { Burette, max_slack }
 import ./electrode { Calibration, ideal_span }
 import ./fault { Fault }
 import ./hardware { Vessel, steps_per_ml }
+import ./plot
 import ./titration { Outcome, Record, Test, beaker_room, final_ph }
 import ./volume { volume_of }
 
@@ -13,6 +14,8 @@ pub fn render(test: Test, elapsed: Duration) -> Text {
   var sections = List<Text>()
   if record.calibration is some(calibration) { sections.push(describe_probe(calibration)) }
   if record.start is not none { sections.push(tabulate(record)) }
+  end_point = if test.outcome is :end_point(steps) { some(steps) } else { none }
+  if plot.draw(record.doses, end_point) is some(picture) { sections.push(picture) }
   sections.push(describe_totals(record.burette, elapsed) + describe_outcome(test.outcome))
   sections.join("\n")
 }
