@@ -64,9 +64,10 @@ fn Burette.refill(edit self) {
 
   turn_valve(:bottle)
   draw_until_full()
-  @slack_taken_up += take_up_slack()
+  slack = take_up_slack()
   turn_valve(:sample)
   @fills += 1
+  @slack_taken_up += slack
   @steps_left = stroke - 1  // Leaving the full mark sent one step back to the bottle.
 }
 

@@ -42,6 +42,7 @@ test "a valve that jams is reported, on either turn" {
   (breaks_at, to) = each((0s, Outlet.bottle), (5s, Outlet.sample))
   trial = dispense_all(Setup { breakdown: :valve, breaks_at }, [10])
   expect trial.fault == Fault.valve_stuck(to) and trial.poured == 0
+  expect trial.burette.fills == 0 and trial.burette.slack_taken_up == 0
 }
 
 test "a stall partway through a dose counts only the steps before it" {
