@@ -16,3 +16,19 @@
 4. A probe that fails calibration, or that never settles, gives me no result.
 5. The result is the steepest point of the printed curve, and a curve with no clear jump has none.
 6. Doses shrink as the curve steepens, so a test is short and still doesn't overshoot.
+
+## Other rules
+- A jump is clear if its dose raised the pH, was at most 0.05 mL, and has a dose that's under half as
+  steep somewhere on each side. So plain water and boric acid give no result.
+- Of several equally steep doses, the first is the jump. An acid with several protons has one end
+  point, at its steepest jump.
+- The first dose is the smallest. A fall in pH shrinks the next dose as much as a rise does.
+- The last dose is cut short to fit the beaker's 100 mL. A sample that's still below pH 11 then is a
+  fault, even if its jump has passed.
+- Gears with more than 200 steps of slack are a fault. So is a valve that takes 3 s to turn, a plunger
+  that isn't full after two strokes' worth of pulling, and a sample that reads outside pH 0 to 14.
+- The first fault ends the test, and nothing is retried. The readings so far and the totals are still
+  printed, on standard output. The total includes a dose that the fault cut short.
+- The fills and their slack include the first fill, and leave out one that a fault interrupted.
+- The probe's slope and offset are printed rounded away from the ideal.
+- The same options always give the same report.
