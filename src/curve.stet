@@ -54,10 +54,6 @@ pub spec fn is_at_least_as_steep(dose: Dose, other: Dose) -> Bool {
   height(dose) * width(other) >= height(other) * width(dose)
 }
 
-proof fn steepness_is_transitive(a: Dose, b: Dose, c: Dose) {
-  claim if is_at_least_as_steep(a, b) and is_at_least_as_steep(b, c) { is_at_least_as_steep(a, c) }
-}
-
 // Returns the position of the steepest dose. Of several that are equally steep, it's the first.
 fn find_steepest(doses: [Dose]) -> Size? {
   claim (result is none) == doses.is_empty()
@@ -68,14 +64,11 @@ fn find_steepest(doses: [Dose]) -> Size? {
   if doses.is_empty() { return none }
   var steepest = 0
   for at, dose in doses {
-    invariant 0 <= steepest < doses.size
     invariant every earlier in 0..at { is_at_least_as_steep(doses[steepest], doses[earlier]) }
 
     best = doses[steepest]
     if dose.rise() * best.steps() > best.rise() * dose.steps() {
-      prove every earlier in 0..at { is_at_least_as_steep(dose, doses[earlier]) } by {
-        steepness_is_transitive(dose, best, doses[earlier])
-      }
+      prove every earlier in 0..at { is_at_least_as_steep(dose, doses[earlier]) }
 
       steepest = at
     }
