@@ -3,8 +3,8 @@
 ## Open questions
 - SPEC.md gives no figures. The instrument's sizes and every limit of the method are invented, and a
   lab would want to check them against its own procedure.
-- The steepest point lies somewhere inside one dose. The middle of that dose is reported, rounded
-  down to a whole step. Should it be interpolated from the doses on either side instead?
+- The steepest point lies somewhere inside one dose. It's interpolated from the doses on either side,
+  and rounded down to a whole step. Should it be a volume at which a reading was taken instead?
 - Every fault ends the test with no result, even one that comes after the jump. That's the safer
   reading, but it throws away a curve that a person might have accepted.
 

@@ -61,14 +61,21 @@ fn find_steepest(doses: [Dose]) -> Size? {
     at < doses.size and every other in doses { is_at_least_as_steep(doses[at], other) }
   }
 
+  claim if result is some(at) {
+    every earlier in 0..at { not is_at_least_as_steep(doses[earlier], doses[at]) }
+  }
+
   if doses.is_empty() { return none }
   var steepest = 0
   for at, dose in doses {
     invariant every earlier in 0..at { is_at_least_as_steep(doses[steepest], doses[earlier]) }
+    invariant every earlier in 0..steepest {
+      not is_at_least_as_steep(doses[earlier], doses[steepest])
+    }
 
     best = doses[steepest]
     if dose.rise() * best.steps() > best.rise() * dose.steps() {
-      prove every earlier in 0..at { is_at_least_as_steep(dose, doses[earlier]) }
+      prove every earlier in 0..at { not is_at_least_as_steep(doses[earlier], dose) }
 
       steepest = at
     }
@@ -81,15 +88,19 @@ fn Dose.is_under_half_as_steep(self, peak: Dose) -> Bool {
   2 * @rise() * peak.steps() < peak.rise() * @steps()
 }
 
-// Returns the steepest dose, if it's a clear jump: a small dose that raised the pH, with a much
+// The steepest dose, and the ones on either side of it.
+pub type Jump { before: Dose, pub readonly peak: Dose, after: Dose }
+  claim not is_at_least_as_steep(@before, @peak) and is_at_least_as_steep(@peak, @after)
+
+// Finds the steepest dose, if it's a clear jump: a small dose that raised the pH, with a much
 // flatter one somewhere on each side. A very weak acid is steepest at the very start, and a probe
 // that lurches during a large dose says little about the sample.
-pub fn find_jump(doses: [Dose]) -> Dose? {
+pub fn find_jump(doses: [Dose]) -> Jump? {
   claim if result is some(jump) {
-    doses.has(jump) and every other in doses { is_at_least_as_steep(jump, other) }
+    doses.has(jump.peak) and every other in doses { is_at_least_as_steep(jump.peak, other) }
   }
 
-  claim if result is some(jump) { width(jump) <= 100 and height(jump) > 0 }
+  claim if result is some(jump) { width(jump.peak) <= 100 and height(jump.peak) > 0 }
 
   at = try find_steepest(doses)
   peak = doses[at]
@@ -97,12 +108,25 @@ pub fn find_jump(doses: [Dose]) -> Dose? {
     and peak.steps() <= max_end_dose
     and doses[..at].any(dose => dose.is_under_half_as_steep(peak))
     and doses[at + 1..].any(dose => dose.is_under_half_as_steep(peak))
-  if is_clear { peak } else { none }
+  if is_clear { Jump { before: doses[at - 1], peak, after: doses[at + 1] } } else { none }
 }
 
-// The steps that had gone into the sample halfway through the dose.
-pub fn Dose.middle(self) -> Size {
-  claim result == (@from.steps + @to.steps) / 2
+// Returns the steps that had gone into the sample when the slope stopped growing. The dose is split
+// in the ratio of the slope's gain before it to its loss after it. Taking the middle would be half
+// a dose out on a broad peak, where two doses are almost equally steep.
+pub fn Jump.steepest_point(self) -> Size {
+  claim @peak.from.steps <= result <= @peak.to.steps
 
-  @from.steps + @steps() / 2
+  // Both are multiplied by all three doses' steps, to keep them whole.
+  gain = (@peak.rise() * @before.steps() - @before.rise() * @peak.steps()) * @after.steps()
+  loss = (@peak.rise() * @after.steps() - @after.rise() * @peak.steps()) * @before.steps()
+  prove gain > 0 and loss >= 0
+  @peak.from.steps + share_of(@peak.steps(), gain, gain + loss)
+}
+
+fn share_of(steps: Size, part: Size, whole: Size) -> Size {
+  require part <= whole and whole > 0
+  claim result <= steps
+
+  steps * part / whole
 }

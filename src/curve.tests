@@ -11,7 +11,10 @@ fn doses_of(shape: [(Int, Int)]) -> List<Dose> {
 }
 
 fn next_after(steps: Int, rise: Int) -> Int { dose_after(doses_of([(steps, rise)])[0]) }
-fn end_point(shape: [(Int, Int)]) -> Int? { find_jump(doses_of(shape)).map(jump => jump.middle()) }
+
+fn end_point(shape: [(Int, Int)]) -> Int? {
+  find_jump(doses_of(shape)).map(jump => jump.steepest_point())
+}
 
 test "doses double on a flat curve, up to 1 mL" {
   expect next_after(10, 0) == 20 and next_after(600, 5) == 1200 and next_after(1200, 5) == 2000
@@ -24,12 +27,22 @@ test "doses shrink on a steep curve, down to 0.005 mL" {
 
 test "a falling pH calls for as much care as a rising one" { expect next_after(2000, -250) == 800 }
 
-test "the end point is the middle of the steepest dose, and not of the largest rise" {
-  expect end_point([(1000, 900), (20, 300), (11, 200), (1000, 900)]) == 1025
+test "the end point is in the steepest dose, and not in the largest rise" {
+  expect end_point([(1000, 900), (20, 300), (11, 200), (1000, 900)]) == 1021
 }
 
-test "of two equally steep doses, the first is the jump" {
-  expect end_point([(1000, 100), (10, 500), (20, 1000), (1000, 100)]) == 1005
+test "the end point leans toward the steeper neighbor" {
+  expect end_point([(20, 100), (40, 1000), (20, 100)]) == 40
+  expect end_point([(20, 200), (40, 1000), (10, 0)]) == 35
+  expect end_point([(10, 0), (40, 1000), (20, 200)]) == 35
+}
+
+test "two equally steep doses in a row have the end point between them" {
+  expect end_point([(1000, 100), (10, 500), (20, 1000), (1000, 100)]) == 1010
+}
+
+test "of two equally steep jumps, the first is the end point" {
+  expect end_point([(1000, 100), (10, 500), (1000, 100), (10, 500), (1000, 100)]) == 1005
 }
 
 test "a curve that's empty, flat, straight or falling has no jump" {

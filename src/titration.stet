@@ -52,10 +52,10 @@ pub fn run() -> Test {
   claim never uses Probe.read except [electrode.read_settled]
   claim before Plunger.push() { Calibration.from_buffers returned _ }
 
-  // The result is the middle of the steepest dose, which is at most 0.05 mL.
+  // The result is inside the steepest dose, which is at most 0.05 mL.
   claim if result.outcome is :end_point(steps) {
     any jump in result.record.doses {
-      steps == (jump.from.steps + jump.to.steps) / 2
+      jump.from.steps <= steps <= jump.to.steps
         and jump.to.steps - jump.from.steps <= 100
         and every other in result.record.doses { is_at_least_as_steep(jump, other) }
     }
@@ -64,7 +64,7 @@ pub fn run() -> Test {
   var record = Record {}
   trace_curve(edit record) catch fault { return Test { record, outcome: :fault(fault) } }
   jump = curve.find_jump(record.doses) else return Test { record, outcome: :fault(:no_clear_jump) }
-  Test { record, outcome: :end_point(jump.middle()) }
+  Test { record, outcome: :end_point(jump.steepest_point()) }
 }
 
 fn trace_curve(edit record: Record) {

@@ -39,6 +39,12 @@ test "the end point is where the chemistry says" (
   expect_end_point(run_on(Setup { sample, slack, seed }), micromoles * kind.protons)
 }
 
+test "a broad peak, where two doses are almost equally steep, is still located" {
+  (micromoles, seed) = each((2881, 1), (2930, 30), (2333, 0))
+  sample = Sample { acid: :citric, millimoles: F64(micromoles) / 1000.0 }
+  expect_end_point(run_on(Setup { sample, seed }), 3 * micromoles)
+}
+
 test "slack makes no difference to the curve" {
   expect run_on(Setup { slack: 0 }).record.doses == run_on(Setup { slack: 200 }).record.doses
 }
@@ -48,7 +54,7 @@ test "doses are large far from neutral and smallest at the jump, so a test is sh
   doses = run_on(Setup { sample }).record.doses
   expect doses.size < 100  // It would take 5,000 of the smallest.
   expect doses.any(dose => dose.steps() == 2000)
-  expect curve.find_jump(doses).map(jump => jump.steps()) == 10
+  expect curve.find_jump(doses).map(jump => jump.peak.steps()) == 10
 }
 
 test "a probe that fails calibration gives no result, and the sample is untouched" {
