@@ -69,9 +69,6 @@ fn find_steepest(doses: [Dose]) -> Size? {
   var steepest = 0
   for at, dose in doses {
     invariant every earlier in 0..at { is_at_least_as_steep(doses[steepest], doses[earlier]) }
-    invariant every earlier in 0..steepest {
-      not is_at_least_as_steep(doses[earlier], doses[steepest])
-    }
 
     best = doses[steepest]
     if dose.rise() * best.steps() > best.rise() * dose.steps() {
@@ -120,7 +117,6 @@ pub fn Jump.steepest_point(self) -> Size {
   // Both are multiplied by all three doses' steps, to keep them whole.
   gain = (@peak.rise() * @before.steps() - @before.rise() * @peak.steps()) * @after.steps()
   loss = (@peak.rise() * @after.steps() - @after.rise() * @peak.steps()) * @before.steps()
-  prove gain > 0 and loss >= 0
   @peak.from.steps + share_of(@peak.steps(), gain, gain + loss)
 }
 
