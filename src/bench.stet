@@ -97,6 +97,7 @@ pub Bench is Plunger {
 
 pub Bench is Valve {
   fn turn(edit self, to: Outlet) {
+    if @turning is not none { panic("the valve was sent elsewhere while it was turning") }
     if to == @outlet { return }
     @turning = Turn { from: @outlet, started: @elapsed }
     @outlet = to

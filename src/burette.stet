@@ -18,11 +18,18 @@ pub type Burette {
 
 pub fn Burette.new() -> Burette { Burette {} }
 
-// The valve has been seen at this outlet since it was last told to turn, and was sent there.
+// The valve's latest turn was to this outlet, and it has been seen there since. The argument is
+// compared afterward, since `last Valve.turn(outlet)` would skip any later turn to the other one.
 pub spec fn is_seated_at(outlet: Outlet) -> Bool {
-  (last Valve.turn(outlet) returned _)
+  (last Valve.turn(sent_to) returned _ and sent_to == outlet)
     and (last Valve.seated returned some(outlet))
     and after Valve.turn(_) returned _ { Valve.seated called }
+}
+
+// After its first turn, the valve only sets out from rest at the other outlet. A sensor that lags
+// then shows the outlet that it left, which can't be mistaken for its arrival.
+pub spec fn may_turn_to(outlet: Outlet) -> Bool {
+  Valve.turn never called or is_seated_at(if outlet == :bottle { :sample } else { :bottle })
 }
 
 // Since its last pull, the plunger has been seen at the full mark and then off it. Only a push can
@@ -33,9 +40,9 @@ pub spec fn is_slack_taken_up() -> Bool {
     and after Plunger.pull() returned _ { Plunger.is_full returned true }
 }
 
-// The next push will go into the sample, or else the syringe counts as empty.
+// A refill can begin, and either the syringe counts as empty or the next push reaches the sample.
 pub spec fn Burette.is_ready(self) -> Bool {
-  @steps_left == 0 or (is_seated_at(:sample) and is_slack_taken_up())
+  may_turn_to(:bottle) and (@steps_left == 0 or (is_seated_at(:sample) and is_slack_taken_up()))
 }
 
 // The number of steps so far that the motor has made for the sample.

@@ -17,7 +17,8 @@ pub port Plunger {
 
 pub type Outlet = bottle | sample
 
-// Connects the syringe to the bottle of titrant, or to the tip that's in the sample.
+// Connects the syringe to the bottle of titrant, or to the tip that's in the sample. It starts at
+// rest at either one, and doesn't move if it's sent to where it already is.
 pub port Valve {
   // Only starts the turn. For a moment afterward, `seated` may still give the old outlet.
   turn(to: Outlet)

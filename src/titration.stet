@@ -1,9 +1,9 @@
 // Runs one test from start to finish: calibrate, dose until the sample is alkaline, find the jump.
-import ./burette { Burette, is_seated_at, is_slack_taken_up, steps_into_sample }
+import ./burette { Burette, is_seated_at, is_slack_taken_up, may_turn_to, steps_into_sample }
 import ./curve { Dose, Point, is_at_least_as_steep }
 import ./electrode { Calibration, Ph }
 import ./fault { Fault }
-import ./hardware { Plunger, Probe, steps_per_ml }
+import ./hardware { Plunger, Probe, Valve, steps_per_ml }
 
 // By this pH, the jump of any acid that's strong enough to titrate is well behind.
 pub const final_ph: Ph = 11
@@ -28,6 +28,7 @@ pub fn run() -> Test {
   // The plunger never moves while the valve is turning, and never draws from the sample.
   claim before Plunger.push() { is_seated_at(:bottle) or is_seated_at(:sample) }
   claim before Plunger.pull() { is_seated_at(:bottle) }
+  claim before Valve.turn(to) { may_turn_to(to) }
 
   // Every step is either a refill's, which can't reach the sample, or one that's sure to.
   claim never uses Plunger except [Burette.refill, burette.push_into_sample]

@@ -1,6 +1,6 @@
 import ./bench { Bench, Breakdown, Setup }
 import ./chemistry { Acid, Sample }
-import ./hardware { Delay, Probe, Valve }
+import ./hardware { Delay }
 
 type Micromoles = Int where 10 <= it <= 3000
 type Slack = Int where 0 <= it <= 200
