@@ -40,15 +40,30 @@ pub spec fn is_slack_taken_up() -> Bool {
     and after Plunger.pull() returned _ { Plunger.is_full returned true }
 }
 
+// The switch gave this answer, and the plunger hasn't been driven since.
+spec fn switch_shows(is_full: Bool) -> Bool {
+  (last Plunger.is_full returned is_full)
+    and (after Plunger.push() returned _ { Plunger.is_full called })
+    and after Plunger.pull() returned _ { Plunger.is_full called }
+}
+
 // A refill can begin, and either the syringe counts as empty or the next push reaches the sample.
 pub spec fn Burette.is_ready(self) -> Bool {
-  may_turn_to(:bottle) and (@steps_left == 0 or (is_seated_at(:sample) and is_slack_taken_up()))
+  @steps_left == steps_in_syringe()
+    and may_turn_to(:bottle)
+    and (@steps_left == 0 or (is_seated_at(:sample) and is_slack_taken_up()))
 }
 
 // The number of steps so far that the motor has made for the sample.
 pub spec fn steps_into_sample() -> Int {
   push_into_sample.calls.count(call => call.result is not none)
 }
+
+pub spec fn fills_completed() -> Int { Burette.refill.calls.count(call => call.result is not none) }
+
+// The steps that the fills have drawn for the sample, less those that it has had. Each fill is a
+// stroke of 10,000, but for the one step that took the plunger off the full mark.
+pub spec fn steps_in_syringe() -> Int { 9999 * fills_completed() - steps_into_sample() }
 
 // Adds this many steps of titrant to the sample, and refills whenever the syringe is empty.
 pub fn Burette.dispense(edit self, steps: Size) {
@@ -68,6 +83,10 @@ pub fn Burette.dispense(edit self, steps: Size) {
 fn Burette.refill(edit self) {
   claim before Plunger.pull() { is_seated_at(:bottle) }
   claim before Plunger.push() { is_seated_at(:bottle) }
+
+  // It never pulls past the full mark, and leaves the plunger at most one step from there.
+  claim before Plunger.pull() { switch_shows(is_full: false) }
+  claim before Plunger.push() { switch_shows(is_full: true) }
 
   turn_valve(:bottle)
   draw_until_full()

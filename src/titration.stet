@@ -1,5 +1,6 @@
 // Runs one test from start to finish: calibrate, dose until the sample is alkaline, find the jump.
-import ./burette { Burette, is_seated_at, is_slack_taken_up, may_turn_to, steps_into_sample }
+import ./burette { Burette, is_seated_at, is_slack_taken_up, may_turn_to }
+import ./burette { steps_in_syringe, steps_into_sample }
 import ./curve { Dose, Point, is_at_least_as_steep }
 import ./electrode { Calibration, Ph }
 import ./fault { Fault }
@@ -33,6 +34,11 @@ pub fn run() -> Test {
   // Every step is either a refill's, which can't reach the sample, or one that's sure to.
   claim never uses Plunger except [Burette.refill, burette.push_into_sample]
   claim before burette.push_into_sample() { is_seated_at(:sample) and is_slack_taken_up() }
+
+  // The plunger is never driven past the end of the syringe, where a step would move no liquid. A
+  // refill waits for the syringe to be empty, so what one fill left can't be counted in the next.
+  claim before burette.push_into_sample() { steps_in_syringe() > 0 }
+  claim before Burette.refill(_) { steps_in_syringe() == 0 }
 
   // The total is exactly the steps that reached the sample, and so is each point of the curve.
   claim result.record.burette.delivered == steps_into_sample()
