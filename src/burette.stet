@@ -5,6 +5,7 @@ import ./hardware { Delay, Outlet, Plunger, Valve, stroke }
 // Gears with more steps of slack than this are worn out.
 pub const max_slack = 200
 
+const max_pulls = 2 * stroke
 const valve_poll_interval = 20ms
 const max_valve_polls = 150
 
@@ -88,6 +89,8 @@ fn Burette.refill(edit self) {
   claim before Plunger.pull() { switch_shows(is_full: false) }
   claim before Plunger.push() { switch_shows(is_full: true) }
 
+  claim if succeeds { is_seated_at(:sample) and is_slack_taken_up() }
+
   turn_valve(:bottle)
   draw_until_full()
   slack = take_up_slack()
@@ -108,12 +111,20 @@ fn turn_valve(to: Outlet) {
 }
 
 fn draw_until_full() {
-  for _ in 0..2 * stroke {
-    if Plunger.is_full() { return }
-    if Plunger.pull() is :stalled { fail Fault.motor_stalled }
+  // It gives up after two strokes' worth of pulling, and only if the plunger still isn't full.
+  claim Plunger.pull.calls.size <= 20_000
+  claim if fails Fault.never_full {
+    Plunger.pull.calls.size == 20_000 and Plunger.is_full.calls.size == 20_001
   }
 
-  fail Fault.never_full
+  claim succeeds == (Plunger.is_full returned true)
+
+  var pulls = 0
+  while not Plunger.is_full() {
+    if pulls == max_pulls { fail Fault.never_full }
+    if Plunger.pull() is :stalled { fail Fault.motor_stalled }
+    pulls += 1
+  }
 }
 
 // Pushes until the plunger leaves the full mark, and returns how many steps moved nothing. The

@@ -60,3 +60,9 @@ test "the count is right whenever the valve or the motor breaks" {
   trial = dispense_all(Setup { breakdown, breaks_at }, [7000, 7000])
   expect trial.fault is not none and trial.burette.delivered == trial.poured
 }
+
+test "the plunger gets two strokes of pulling to reach the full mark" {
+  // The plunger starts a stroke away, and the gears' slack comes on top of that.
+  (slack, fault) = each((10_000, Fault.too_much_slack), (10_001, Fault.never_full))
+  expect dispense_all(Setup { slack }, [10]).fault == fault
+}
