@@ -48,6 +48,20 @@ spec fn switch_shows(is_full: Bool) -> Bool {
     and after Plunger.pull() returned _ { Plunger.is_full called }
 }
 
+spec fn has_stalled() -> Bool {
+  Plunger.push returned :stalled or Plunger.pull returned :stalled
+}
+
+// The motor has never stalled, and no part of a fill has been given up on.
+spec fn is_fill_sound() -> Bool {
+  not has_stalled()
+    and turn_valve never failed
+    and draw_until_full never failed
+    and take_up_slack never failed
+}
+
+pub spec fn has_drive_failed() -> Bool { Burette.refill failed _ or push_into_sample failed _ }
+
 // A refill can begin, and either the syringe counts as empty or the next push reaches the sample.
 pub spec fn Burette.is_ready(self) -> Bool {
   @steps_left == steps_in_syringe()
@@ -89,6 +103,13 @@ fn Burette.refill(edit self) {
   claim before Plunger.pull() { switch_shows(is_full: false) }
   claim before Plunger.push() { switch_shows(is_full: true) }
 
+  // It stops at the first fault, and for no other reason.
+  claim before Plunger.push() { is_fill_sound() }
+  claim before Plunger.pull() { is_fill_sound() }
+  claim before Valve.turn(_) { is_fill_sound() }
+  claim succeeds == is_fill_sound()
+  claim (fails Fault.motor_stalled) == has_stalled()
+
   claim if succeeds { is_seated_at(:sample) and is_slack_taken_up() }
 
   turn_valve(:bottle)
@@ -101,6 +122,14 @@ fn Burette.refill(edit self) {
 }
 
 fn turn_valve(to: Outlet) {
+  // It looks every 20 ms, and gives up after 3 s, if it never saw the valve arrive.
+  claim before Delay.wait(time) { time == 20ms }
+  claim before Valve.seated() { Valve.seated.calls.size == Delay.wait.calls.size < 150 }
+  claim succeeds == (Valve.seated returned some(to))
+  claim if fails {
+    fails Fault.valve_stuck(to) and Valve.seated.calls.size == Delay.wait.calls.size == 150
+  }
+
   Valve.turn(to)
   for _ in 0..max_valve_polls {
     if Valve.seated() == to { return }
@@ -118,9 +147,12 @@ fn draw_until_full() {
   }
 
   claim succeeds == (Plunger.is_full returned true)
+  claim (fails Fault.motor_stalled) == has_stalled()
 
   var pulls = 0
   while not Plunger.is_full() {
+    invariant not has_stalled()
+
     if pulls == max_pulls { fail Fault.never_full }
     if Plunger.pull() is :stalled { fail Fault.motor_stalled }
     pulls += 1
@@ -130,7 +162,15 @@ fn draw_until_full() {
 // Pushes until the plunger leaves the full mark, and returns how many steps moved nothing. The
 // slack is measured each time, since a fixed allowance would go wrong as the gears wear.
 fn take_up_slack() -> Size {
+  claim if succeeds { result <= 200 and Plunger.push.calls.size == result + 1 }
+  claim (fails Fault.motor_stalled) == has_stalled()
+  claim if fails Fault.too_much_slack {
+    Plunger.push.calls.size == 201 and Plunger.is_full never returned false
+  }
+
   for slack in 0..=max_slack {
+    invariant not has_stalled()
+
     if Plunger.push() is :stalled { fail Fault.motor_stalled }
     if not Plunger.is_full() { return slack }
   }
@@ -141,6 +181,7 @@ fn take_up_slack() -> Size {
 fn push_into_sample() {
   claim Plunger.push.calls.size == 1
   claim succeeds == (Plunger.push returned :stepped)
+  claim (fails Fault.motor_stalled) == (Plunger.push returned :stalled)
 
   if Plunger.push() is :stalled { fail Fault.motor_stalled }
 }

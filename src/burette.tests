@@ -66,3 +66,31 @@ test "the plunger gets two strokes of pulling to reach the full mark" {
   (slack, fault) = each((10_000, Fault.too_much_slack), (10_001, Fault.never_full))
   expect dispense_all(Setup { slack }, [10]).fault == fault
 }
+
+// The bench's motor stalls for good, so the step after would find a stall that had been ignored.
+test "a single stall ends the dose, whether it's drawing or taking up slack" {
+  (is_pull, pushes) = each((true, 0), (false, 1))
+  var bench = Bench.new(Setup {}), burette = Burette.new()
+  with Plunger, Valve, Delay = edit bench {
+    if is_pull { Plunger.pull.answer_next(:stalled) } else { Plunger.push.answer_next(:stalled) }
+    expect burette.dispense(10) fails :motor_stalled
+    expect Plunger.push.calls.size == pushes
+  }
+
+  expect burette == Burette.new() and bench.steps_in_sample == 0
+}
+
+test "the valve gets 3 s to turn" {
+  looks = each(150, 151)  // The valve is first seen in place on this look.
+  var bench = Bench.new(Setup {})
+  with Valve, Delay = edit bench {
+    for _ in 1..looks { Valve.seated.answer_next(none) }
+    if looks == 150 {
+      expect turn_valve(:bottle) succeeds
+    } else {
+      expect turn_valve(:bottle) fails :valve_stuck(:bottle)
+    }
+  }
+
+  expect bench.elapsed == if looks == 150 { 2980ms } else { 3s }
+}

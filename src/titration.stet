@@ -1,6 +1,6 @@
 // Runs one test from start to finish: calibrate, dose until the sample is alkaline, find the jump.
-import ./burette { Burette, is_seated_at, is_slack_taken_up, may_turn_to }
-import ./burette { steps_in_syringe, steps_into_sample }
+import ./burette { Burette, has_drive_failed, is_seated_at, is_slack_taken_up }
+import ./burette { may_turn_to, steps_in_syringe, steps_into_sample }
 import ./curve { Dose, Point, is_at_least_as_steep }
 import ./electrode { Calibration, Ph }
 import ./fault { Fault }
@@ -39,6 +39,13 @@ pub fn run() -> Test {
   // refill waits for the syringe to be empty, so what one fill left can't be counted in the next.
   claim before burette.push_into_sample() { steps_in_syringe() > 0 }
   claim before Burette.refill(_) { steps_in_syringe() == 0 }
+
+  // A fill or a step that fails ends the test with its fault, and nothing moves after that.
+  claim never uses Valve except [Burette.refill]
+  claim before Burette.refill(_) { not has_drive_failed() }
+  claim before burette.push_into_sample() { not has_drive_failed() }
+  claim every Burette.refill(_) failed fault { result.outcome == :fault(fault) }
+  claim every burette.push_into_sample() failed fault { result.outcome == :fault(fault) }
 
   // The total is exactly the steps that reached the sample, and so is each point of the curve.
   claim result.record.burette.delivered == steps_into_sample()
