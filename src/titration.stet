@@ -20,6 +20,21 @@ pub data Record {
   burette: Burette = Burette.new(),
 }
 
+// The points of the curve, in the order that they're printed.
+pub spec fn Record.readings(self) -> [Point] {
+  if @start is some(start) { [start] + @doses.map(dose => dose.to) } else { [] }
+}
+
+// The first dose starts at the first reading, and each other one where the dose before it ended.
+pub spec fn Record.is_unbroken(self) -> Bool {
+  every at, dose in @doses {
+    if at == 0 { @start == dose.from } else { @doses[at - 1].to == dose.from }
+  }
+}
+
+// Every reading of the sample so far, in the order that they were taken.
+spec fn readings_taken() -> [Point] { measure.calls.filter_map(call => call.result) }
+
 // An end point is a number of steps into the sample.
 pub type Outcome = end_point(Size) | fault(Fault)
 
@@ -54,6 +69,9 @@ pub fn run() -> Test {
     measure returned dose.from and measure returned dose.to
   }
 
+  // The curve has every reading, in order, and nothing else, even after a fault.
+  claim result.record.readings() == readings_taken() and result.record.is_unbroken()
+
   // The beaker never overflows.
   claim steps_into_sample() <= 200_000
 
@@ -82,7 +100,8 @@ pub fn run() -> Test {
 }
 
 fn trace_curve(edit record: Record) {
-  proved require record.burette == Burette.new()
+  proved require record == Record {}
+  claim record.readings() == readings_taken() and record.is_unbroken()
 
   calibration = electrode.calibrate()
   record.calibration = calibration
@@ -94,6 +113,8 @@ fn trace_curve(edit record: Record) {
     invariant record.burette.is_ready()
     invariant latest.steps == record.burette.delivered and wanted > 0
     invariant record.burette.delivered == steps_into_sample()
+    invariant record.readings() == readings_taken() and record.is_unbroken()
+    invariant record.start is not none and record.readings().last() == latest
 
     room = beaker_room - record.burette.delivered
     if room <= 0 { fail Fault.beaker_full }

@@ -90,3 +90,25 @@ test "plain water, or an acid that's too weak to jump, gives no result" {
   sample = Sample { acid: :boric, millimoles: each(0.0, 0.5, 1.25, 8.0) }
   expect run_on(Setup { sample }).outcome == :fault(:no_clear_jump)
 }
+
+// Runs a test in which the probe reads the two buffers truly, and then these values in the sample.
+fn run_reading(values: [Ph]) -> Test {
+  buffers: List<Ph> = [4, 10]
+  var bench = Bench.new(Setup {})
+  with Plunger, Valve, Probe, Delay = edit bench {
+    for ph in buffers + values {
+      for _ in 0..30 { Probe.read.answer_next(60 * (7000 - ph.units)) }
+    }
+
+    run()
+  }
+}
+
+test "a reading that falls or stays level is on the curve like any other" {
+  record = run_reading([3, 3.05, 2.95, 2.95, 12]).record
+  expect record.start == Point { steps: 0, ph: 3 }
+  expect record.doses.map(dose => (dose.from.steps, dose.to.steps))
+    == [(0, 10), (10, 30), (30, 50), (50, 90)]
+  expect record.doses.map(dose => "{dose.from.ph} {dose.to.ph}")
+    == ["3.000 3.050", "3.050 2.950", "2.950 2.950", "2.950 12.000"]
+}
