@@ -30,7 +30,10 @@ pub spec fn is_seated_at(outlet: Outlet) -> Bool {
 // After its first turn, the valve only sets out from rest at the other outlet. A sensor that lags
 // then shows the outlet that it left, which can't be mistaken for its arrival.
 pub spec fn may_turn_to(outlet: Outlet) -> Bool {
-  Valve.turn never called or is_seated_at(if outlet == :bottle { :sample } else { :bottle })
+  match outlet {
+    :bottle => Valve.turn never called or is_seated_at(:sample)
+    :sample => is_seated_at(:bottle)
+  }
 }
 
 // Since its last pull, the plunger has been seen at the full mark and then off it. Only a push can
@@ -80,13 +83,35 @@ pub spec fn fills_completed() -> Int { Burette.refill.calls.count(call => call.r
 // stroke of 10,000, but for the one step that took the plunger off the full mark.
 pub spec fn steps_in_syringe() -> Int { 9999 * fills_completed() - steps_into_sample() }
 
+// Either a refill has left everything ready to pour, or nothing has happened here but pouring.
+spec fn Burette.follows_on_from(self, start: Burette) -> Bool {
+  is_undisturbed = Valve.turn never called
+    and Valve.seated never called
+    and Plunger.pull never called
+    and Plunger.is_full never called
+  @steps_left == start.steps_left + steps_in_syringe()
+    and not has_drive_failed()
+    and (is_undisturbed or (is_seated_at(:sample) and is_slack_taken_up()))
+    and (not is_undisturbed or @steps_left <= start.steps_left)
+}
+
 // Adds this many steps of titrant to the sample, and refills whenever the syringe is empty.
 pub fn Burette.dispense(edit self, steps: Size) {
   // The count is right even if a fault cuts the dose short.
   claim @delivered == old @delivered + steps_into_sample()
   claim if succeeds { steps_into_sample() == steps } else { steps_into_sample() < steps }
 
+  // It fails only if a fill or a step does, and with that fault.
+  claim fails == has_drive_failed()
+  claim every Burette.refill(_) failed fault { fails fault }
+  claim every push_into_sample() failed fault { fails fault }
+
+  // This carries a caller's knowledge of the syringe and the valve on to its next dose.
+  claim if succeeds { @follows_on_from(old self) }
+
   for _ in 0..steps {
+    invariant @follows_on_from(old self)
+
     if @steps_left == 0 { @refill() }
     push_into_sample()
     @steps_left -= 1
@@ -98,6 +123,7 @@ pub fn Burette.dispense(edit self, steps: Size) {
 fn Burette.refill(edit self) {
   claim before Plunger.pull() { is_seated_at(:bottle) }
   claim before Plunger.push() { is_seated_at(:bottle) }
+  claim before Valve.turn(to) { may_turn_to(to) }
 
   // It never pulls past the full mark, and leaves the plunger at most one step from there.
   claim before Plunger.pull() { switch_shows(is_full: false) }

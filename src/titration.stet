@@ -35,6 +35,31 @@ pub spec fn Record.is_unbroken(self) -> Bool {
 // Every reading of the sample so far, in the order that they were taken.
 spec fn readings_taken() -> [Point] { measure.calls.filter_map(call => call.result) }
 
+// The latest reading is at least pH 11, and nothing has been added since.
+spec fn has_reached_final_ph() -> Bool {
+  last measure returned latest and latest.ph >= 11 and latest.steps == steps_into_sample()
+}
+
+// A driver failed with this fault, or else the beaker is full and the sample is still below pH 11.
+spec fn has_met(fault: Fault) -> Bool {
+  (electrode.calibrate failed fault)
+    or (measure failed fault)
+    or (Burette.dispense failed fault)
+    or (fault is :beaker_full
+      and last measure returned latest
+      and latest.ph < 11
+      and latest.steps == 200_000)
+}
+
+// The first dose is the smallest, and each other is sized from the one before. Any is cut short to
+// fit the beaker.
+spec fn is_sized_by_slope(doses: [Dose]) -> Bool {
+  every at, dose in doses {
+    wanted = if at == 0 { 10 } else { curve.dose_after(doses[at - 1]) }
+    dose.to.steps == min(dose.from.steps + wanted, 200_000)
+  }
+}
+
 // An end point is a number of steps into the sample.
 pub type Outcome = end_point(Size) | fault(Fault)
 
@@ -59,8 +84,7 @@ pub fn run() -> Test {
   claim never uses Valve except [Burette.refill]
   claim before Burette.refill(_) { not has_drive_failed() }
   claim before burette.push_into_sample() { not has_drive_failed() }
-  claim every Burette.refill(_) failed fault { result.outcome == :fault(fault) }
-  claim every burette.push_into_sample() failed fault { result.outcome == :fault(fault) }
+  claim every Burette.dispense(_, _) failed fault { result.outcome == :fault(fault) }
 
   // The total is exactly the steps that reached the sample, and so is each point of the curve.
   claim result.record.burette.delivered == steps_into_sample()
@@ -71,6 +95,22 @@ pub fn run() -> Test {
 
   // The curve has every reading, in order, and nothing else, even after a fault.
   claim result.record.readings() == readings_taken() and result.record.is_unbroken()
+
+  claim is_sized_by_slope(result.record.doses)
+
+  // Each dose follows a fresh reading below pH 11.
+  claim before Burette.dispense(_, _) {
+    last measure returned latest and latest.ph < 11 and latest.steps == steps_into_sample()
+  }
+
+  // It carries on to pH 11, and gives up only for a fault that really happened.
+  claim if result.outcome is :end_point(_) { has_reached_final_ph() }
+  claim if result.outcome is :fault(fault) {
+    has_met(fault)
+      or (fault is :no_clear_jump
+        and has_reached_final_ph()
+        and curve.find_jump(result.record.doses) is none)
+  }
 
   // The beaker never overflows.
   claim steps_into_sample() <= 200_000
@@ -102,6 +142,9 @@ pub fn run() -> Test {
 fn trace_curve(edit record: Record) {
   proved require record == Record {}
   claim record.readings() == readings_taken() and record.is_unbroken()
+  claim is_sized_by_slope(record.doses)
+  claim if fails fault { has_met(fault) } else { has_reached_final_ph() }
+  claim every Burette.dispense(_, _) failed fault { fails fault }
 
   calibration = electrode.calibrate()
   record.calibration = calibration
@@ -110,11 +153,15 @@ fn trace_curve(edit record: Record) {
 
   var wanted = curve.min_dose  // Nothing is known of the slope yet.
   while latest.ph < final_ph {
-    invariant record.burette.is_ready()
+    invariant record.burette.is_ready() and not has_drive_failed()
     invariant latest.steps == record.burette.delivered and wanted > 0
     invariant record.burette.delivered == steps_into_sample()
     invariant record.readings() == readings_taken() and record.is_unbroken()
     invariant record.start is not none and record.readings().last() == latest
+    invariant last measure returned latest
+    invariant is_sized_by_slope(record.doses)
+    invariant wanted
+      == if record.doses.last() is some(recent) { curve.dose_after(recent) } else { 10 }
 
     room = beaker_room - record.burette.delivered
     if room <= 0 { fail Fault.beaker_full }

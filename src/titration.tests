@@ -112,3 +112,13 @@ test "a reading that falls or stays level is on the curve like any other" {
   expect record.doses.map(dose => "{dose.from.ph} {dose.to.ph}")
     == ["3.000 3.050", "3.050 2.950", "2.950 2.950", "2.950 12.000"]
 }
+
+test "dosing stops at pH 11 exactly, and not before" {
+  record = run_reading([3, 10.999, 11]).record
+  expect record.doses.size == 2 and record.burette.delivered == 20
+}
+
+test "a sample that starts at pH 11 gets nothing" {
+  test = run_reading([11])
+  expect test.outcome == :fault(:no_clear_jump) and test.record.burette == Burette.new()
+}
