@@ -83,6 +83,8 @@ pub spec fn fills_completed() -> Int { Burette.refill.calls.count(call => call.r
 // stroke of 10,000, but for the one step that took the plunger off the full mark.
 pub spec fn steps_in_syringe() -> Int { 9999 * fills_completed() - steps_into_sample() }
 
+pub spec fn Burette.pushes_counted(self) -> Int { @delivered + @slack_taken_up + @fills }
+
 // Either a refill has left everything ready to pour, or nothing has happened here but pouring.
 spec fn Burette.follows_on_from(self, start: Burette) -> Bool {
   is_undisturbed = Valve.turn never called
@@ -101,6 +103,12 @@ pub fn Burette.dispense(edit self, steps: Size) {
   claim @delivered == old @delivered + steps_into_sample()
   claim if succeeds { steps_into_sample() == steps } else { steps_into_sample() < steps }
 
+  // Every push is accounted for: it was poured, or was slack, or left the full mark after a fill.
+  claim @fills == old @fills + fills_completed()
+  claim if succeeds {
+    @pushes_counted() == (old self).pushes_counted() + Plunger.push.calls.size
+  }
+
   // It fails only if a fill or a step does, and with that fault.
   claim fails == has_drive_failed()
   claim every Burette.refill(_) failed fault { fails fault }
@@ -111,6 +119,7 @@ pub fn Burette.dispense(edit self, steps: Size) {
 
   for _ in 0..steps {
     invariant @follows_on_from(old self)
+    invariant @pushes_counted() == (old self).pushes_counted() + Plunger.push.calls.size
 
     if @steps_left == 0 { @refill() }
     push_into_sample()
@@ -137,6 +146,12 @@ fn Burette.refill(edit self) {
   claim (fails Fault.motor_stalled) == has_stalled()
 
   claim if succeeds { is_seated_at(:sample) and is_slack_taken_up() }
+
+  // A fill and its slack count only once it's complete.
+  claim if fails { self == old self }
+  claim if succeeds {
+    @slack_taken_up == old @slack_taken_up + Plunger.push.calls.size - 1
+  }
 
   turn_valve(:bottle)
   draw_until_full()

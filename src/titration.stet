@@ -1,6 +1,6 @@
 // Runs one test from start to finish: calibrate, dose until the sample is alkaline, find the jump.
-import ./burette { Burette, has_drive_failed, is_seated_at, is_slack_taken_up }
-import ./burette { may_turn_to, steps_in_syringe, steps_into_sample }
+import ./burette { Burette, fills_completed, has_drive_failed, is_seated_at }
+import ./burette { is_slack_taken_up, may_turn_to, steps_in_syringe, steps_into_sample }
 import ./curve { Dose, Point, is_at_least_as_steep }
 import ./electrode { Calibration, Ph }
 import ./fault { Fault }
@@ -91,6 +91,12 @@ pub fn run() -> Test {
   claim before measure(_, steps) { steps == steps_into_sample() }
   claim every dose in result.record.doses {
     measure returned dose.from and measure returned dose.to
+  }
+
+  // The fills are counted exactly. With a result, the totals account for every push of the motor.
+  claim result.record.burette.fills == fills_completed()
+  claim if result.outcome is :end_point(_) {
+    result.record.burette.pushes_counted() == Plunger.push.calls.size
   }
 
   // The curve has every reading, in order, and nothing else, even after a fault.
