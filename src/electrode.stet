@@ -32,17 +32,42 @@ fn Calibration.from_buffers(at_4: Microvolts, at_10: Microvolts) -> Calibration 
   Calibration { at_4, at_10 }
 }
 
+// This reading is on the line through the two buffers at this pH, rounded down to a thousandth.
+pub spec fn Calibration.reads_as(self, reading: Int, ph: Ph) -> Bool {
+  span = @at_4 - @at_10
+  (ph.units - 4000) * span <= 6000 * (@at_4 - reading) < (ph.units - 3999) * span
+}
+
+// The vessel that the probe was most recently put in.
+pub spec fn is_dipped_in(vessel: Vessel) -> Bool {
+  last Probe.dip(into) returned _ and into == vessel
+}
+
 pub fn Calibration.span(self) -> Int { @at_4 - @at_10 }
 pub fn Calibration.offset(self) -> Int { (@at_4 + @at_10) / 2 }
 
 // Returns none if no liquid could give this reading, as when the probe is unplugged.
 fn Calibration.ph(self, reading: Microvolts) -> Ph? {
+  claim if result is some(found) { 0 <= found <= 14 and @reads_as(reading, found) }
+  claim if result is none {
+    every other: Ph {
+      if 0 <= other <= 14 { not @reads_as(reading, other) }
+    }
+  }
+
   ph = Ph.units(4000 + ((@at_4 - reading) * 6000).floor_div(@span()))
   if 0 <= ph <= 14 { ph } else { none }
 }
 
 // Calibrates the probe in the two buffers, and leaves it in the sample.
 pub fn calibrate() -> Calibration {
+  claim if succeeds {
+    (read_settled(:buffer_4) returned result.at_4)
+      and (read_settled(:buffer_10) returned result.at_10)
+  }
+
+  claim if succeeds { is_dipped_in(:sample) }
+
   Probe.dip(:buffer_4)
   at_4 = read_settled(:buffer_4)
   Probe.dip(:buffer_10)
@@ -53,11 +78,16 @@ pub fn calibrate() -> Calibration {
 }
 
 pub fn Calibration.measure_sample(self) -> Ph {
+  claim if succeeds {
+    last read_settled(vessel) returned reading and vessel == :sample and @reads_as(reading, result)
+  }
+
   @ph(read_settled(:sample)) else fail Fault.off_scale
 }
 
 fn read_settled(vessel: Vessel) -> Microvolts {
   claim if succeeds { last read_window returned some(result) }
+  claim never uses Probe.dip
 
   for _ in 0..max_windows {
     if read_window() is some(mean) { return mean }

@@ -2,7 +2,7 @@
 import ./burette { Burette, fills_completed, has_drive_failed, is_seated_at }
 import ./burette { is_slack_taken_up, may_turn_to, steps_in_syringe, steps_into_sample }
 import ./curve { Dose, Point, is_at_least_as_steep }
-import ./electrode { Calibration, Ph }
+import ./electrode { Calibration, Ph, is_dipped_in }
 import ./fault { Fault }
 import ./hardware { Plunger, Probe, Valve, steps_per_ml }
 
@@ -130,6 +130,14 @@ pub fn run() -> Test {
   claim never uses Probe.read except [electrode.read_settled]
   claim before Plunger.push() { Calibration.from_buffers returned _ }
 
+  // Each reading is taken in the liquid that it's used for, and converted by the calibration that's
+  // in the record.
+  claim before electrode.read_settled(vessel) { is_dipped_in(vessel) }
+  claim every measure(calibration, _) returned _ { result.record.calibration == calibration }
+  claim if result.record.calibration is some(calibration) {
+    electrode.calibrate returned calibration
+  }
+
   // The result is inside the steepest dose, which is at most 0.05 mL.
   claim if result.outcome is :end_point(steps) {
     any jump in result.record.doses {
@@ -182,6 +190,8 @@ fn trace_curve(edit record: Record) {
 
 fn measure(calibration: Calibration, steps: Size) -> Point {
   claim if succeeds { result.steps == steps }
+  claim if succeeds { Calibration.measure_sample(calibration) returned result.ph }
+  claim never uses Plunger
 
   Point { steps, ph: calibration.measure_sample() }
 }
