@@ -66,6 +66,10 @@ pub fn calibrate() -> Calibration {
       and (read_settled(:buffer_10) returned result.at_10)
   }
 
+  claim if succeeds {
+    (Calibration.from_buffers returned result) and read_settled never failed
+  }
+
   claim if succeeds { is_dipped_in(:sample) }
 
   Probe.dip(:buffer_4)
@@ -89,6 +93,14 @@ fn read_settled(vessel: Vessel) -> Microvolts {
   claim if succeeds { last read_window returned some(result) }
   claim never uses Probe.dip
 
+  // It gives up after a minute of windows, none of which was steady.
+  claim read_window.calls.size <= 20
+  claim if fails {
+    fails Fault.never_settled(vessel)
+      and read_window.calls.size == 20
+      and every read_window() returned mean { mean is none }
+  }
+
   for _ in 0..max_windows {
     if read_window() is some(mean) { return mean }
   }
@@ -98,7 +110,20 @@ fn read_settled(vessel: Vessel) -> Microvolts {
 
 // Watches the probe for one window, and returns its mean if it held steady throughout.
 fn read_window() -> Microvolts? {
-  claim Probe.read.calls.size == 30
+  // A window is 30 readings, each taken after a wait of 0.1 s.
+  claim Probe.read.calls.size == 30 and Delay.wait.calls.size == 30
+  claim before Delay.wait(time) { time == 100ms }
+  claim before Probe.read() { Delay.wait.calls.size == Probe.read.calls.size + 1 }
+
+  claim (result is not none)
+    == every Probe.read() returned one {
+      every Probe.read() returned other { one - other <= 500 }
+    }
+
+  claim if result is some(mean) {
+    mean == Probe.read.calls.sum(call => call.result else 0) / 30
+  }
+
   claim if result is some(mean) {
     every Probe.read() returned reading { mean - 500 <= reading <= mean + 500 }
   }
@@ -107,6 +132,9 @@ fn read_window() -> Microvolts? {
   for count in 0..reads_per_window {
     invariant count * low <= sum <= count * high
     invariant every Probe.read() returned reading { low <= reading <= high }
+    invariant count == 0 or ((Probe.read returned low) and (Probe.read returned high))
+    invariant count > 0 or (low == full_scale and high == -full_scale)
+    invariant sum == Probe.read.calls.sum(call => call.result else 0)
 
     Delay.wait(read_interval)
     reading = Probe.read()

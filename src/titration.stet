@@ -159,6 +159,12 @@ fn trace_curve(edit record: Record) {
   claim is_sized_by_slope(record.doses)
   claim if fails fault { has_met(fault) } else { has_reached_final_ph() }
   claim every Burette.dispense(_, _) failed fault { fails fault }
+  claim if succeeds {
+    (Calibration.from_buffers returned _) and electrode.read_settled never failed
+  }
+
+  claim every measure(used, _) returned _ { record.calibration == used }
+  claim if record.calibration is some(kept) { electrode.calibrate returned kept }
 
   calibration = electrode.calibrate()
   record.calibration = calibration
@@ -173,6 +179,7 @@ fn trace_curve(edit record: Record) {
     invariant record.readings() == readings_taken() and record.is_unbroken()
     invariant record.start is not none and record.readings().last() == latest
     invariant last measure returned latest
+    invariant electrode.read_settled never failed
     invariant is_sized_by_slope(record.doses)
     invariant wanted
       == if record.doses.last() is some(recent) { curve.dose_after(recent) } else { 10 }
@@ -191,6 +198,7 @@ fn trace_curve(edit record: Record) {
 fn measure(calibration: Calibration, steps: Size) -> Point {
   claim if succeeds { result.steps == steps }
   claim if succeeds { Calibration.measure_sample(calibration) returned result.ph }
+  claim if succeeds { electrode.read_settled never failed }
   claim never uses Plunger
 
   Point { steps, ph: calibration.measure_sample() }
