@@ -82,12 +82,35 @@ fn find_steepest(doses: [Dose]) -> Size? {
 }
 
 fn Dose.is_under_half_as_steep(self, peak: Dose) -> Bool {
+  claim result == is_much_flatter(self, peak)
+
   2 * @rise() * peak.steps() < peak.rise() * @steps()
 }
 
 // The steepest dose, and the ones on either side of it.
 pub type Jump { before: Dose, pub readonly peak: Dose, after: Dose }
   claim not is_at_least_as_steep(@before, @peak) and is_at_least_as_steep(@peak, @after)
+
+// No dose is steeper than the one at this position, and no earlier one is as steep.
+spec fn is_first_steepest(doses: [Dose], at: Int) -> Bool {
+  0 <= at < doses.size
+    and (every other in doses { is_at_least_as_steep(doses[at], other) })
+    and every earlier in 0..at { not is_at_least_as_steep(doses[earlier], doses[at]) }
+}
+
+spec fn is_much_flatter(dose: Dose, peak: Dose) -> Bool {
+  2 * height(dose) * width(peak) < height(peak) * width(dose)
+}
+
+// The steepest dose is at this position. It raised the pH, was at most 0.05 mL, and has a dose
+// that's under half as steep somewhere on each side.
+pub spec fn has_clear_jump_at(doses: [Dose], at: Int) -> Bool {
+  is_first_steepest(doses, at)
+    and height(doses[at]) > 0
+    and width(doses[at]) <= 100
+    and (any dose in doses[..at] { is_much_flatter(dose, doses[at]) })
+    and any dose in doses[at + 1..] { is_much_flatter(dose, doses[at]) }
+}
 
 // Finds the steepest dose, if it's a clear jump: a small dose that raised the pH, with a much
 // flatter one somewhere on each side. A very weak acid is steepest at the very start, and a probe
@@ -99,6 +122,19 @@ pub fn find_jump(doses: [Dose]) -> Jump? {
 
   claim if result is some(jump) { width(jump.peak) <= 100 and height(jump.peak) > 0 }
 
+  claim if result is none {
+    every at in 0..doses.size { not has_clear_jump_at(doses, at) }
+  }
+
+  claim if result is some(jump) {
+    any at in 1..doses.size - 1 {
+      has_clear_jump_at(doses, at)
+        and jump.before == doses[at - 1]
+        and jump.peak == doses[at]
+        and jump.after == doses[at + 1]
+    }
+  }
+
   at = try find_steepest(doses)
   peak = doses[at]
   is_clear = peak.rise() > 0
@@ -108,11 +144,21 @@ pub fn find_jump(doses: [Dose]) -> Jump? {
   if is_clear { Jump { before: doses[at - 1], peak, after: doses[at + 1] } } else { none }
 }
 
+// Across the peak, the slope's growth runs in a straight line from its gain over the dose before to
+// its loss to the dose after. This is the last whole step at which that growth isn't negative.
+pub spec fn is_interpolated(steps: Int, before: Dose, peak: Dose, after: Dose) -> Bool {
+  gain = (height(peak) * width(before) - height(before) * width(peak)) * width(after)
+  loss = (height(peak) * width(after) - height(after) * width(peak)) * width(before)
+  into = steps - peak.from.steps
+  into * (gain + loss) <= width(peak) * gain < (into + 1) * (gain + loss)
+}
+
 // Returns the steps that had gone into the sample when the slope stopped growing. The dose is split
 // in the ratio of the slope's gain before it to its loss after it. Taking the middle would be half
 // a dose out on a broad peak, where two doses are almost equally steep.
 pub fn Jump.steepest_point(self) -> Size {
   claim @peak.from.steps <= result <= @peak.to.steps
+  claim is_interpolated(result, @before, @peak, @after)
 
   // Both are multiplied by all three doses' steps, to keep them whole.
   gain = (@peak.rise() * @before.steps() - @before.rise() * @peak.steps()) * @after.steps()
@@ -123,6 +169,7 @@ pub fn Jump.steepest_point(self) -> Size {
 fn share_of(steps: Size, part: Size, whole: Size) -> Size {
   require part <= whole and whole > 0
   claim result <= steps
+  claim result * whole <= steps * part < (result + 1) * whole
 
   steps * part / whole
 }

@@ -1,7 +1,7 @@
 // Runs one test from start to finish: calibrate, dose until the sample is alkaline, find the jump.
 import ./burette { Burette, fills_completed, has_drive_failed, is_seated_at }
 import ./burette { is_slack_taken_up, may_turn_to, steps_in_syringe, steps_into_sample }
-import ./curve { Dose, Point, is_at_least_as_steep }
+import ./curve { Dose, Point, has_clear_jump_at, is_at_least_as_steep, is_interpolated }
 import ./electrode { Calibration, Ph, is_dipped_in }
 import ./fault { Fault }
 import ./hardware { Plunger, Probe, Valve, steps_per_ml }
@@ -115,7 +115,9 @@ pub fn run() -> Test {
     has_met(fault)
       or (fault is :no_clear_jump
         and has_reached_final_ph()
-        and curve.find_jump(result.record.doses) is none)
+        and every at in 0..result.record.doses.size {
+          not has_clear_jump_at(result.record.doses, at)
+        })
   }
 
   // The beaker never overflows.
@@ -144,6 +146,15 @@ pub fn run() -> Test {
       jump.from.steps <= steps <= jump.to.steps
         and jump.to.steps - jump.from.steps <= 100
         and every other in result.record.doses { is_at_least_as_steep(jump, other) }
+    }
+  }
+
+  // That dose is a clear jump, and the result is interpolated from the doses beside it.
+  claim if result.outcome is :end_point(steps) {
+    doses = result.record.doses
+    any at in 1..doses.size - 1 {
+      has_clear_jump_at(doses, at)
+        and is_interpolated(steps, doses[at - 1], doses[at], doses[at + 1])
     }
   }
 
