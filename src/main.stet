@@ -54,6 +54,24 @@ fn Options.setup(self) -> Setup {
 }
 
 fn main() -> u8 {
+  // The instrument is only used for one test, which runs unless the command line stops it.
+  claim never uses Plunger except [titration.run]
+  claim never uses Valve except [titration.run]
+  claim never uses Probe except [titration.run]
+  claim titration.run.calls.size <= 1
+  claim titration.run called or cli.read<Options> failed _
+
+  // It prints that test's report and nothing else, and exits with its outcome.
+  claim before report.render(shown, _) { titration.run returned shown }
+  claim titration.run never called
+    or if io.write_stdout failed _ {
+      result == 3
+    } else {
+      any report.render(shown, _) returned text {
+        io.printed() == text.bytes and result == if shown.outcome is :end_point(_) { 0 } else { 1 }
+      }
+    }
+
   options = cli.read<Options>("titrate") catch e { return cli.report(e) }
   var bench = Bench.new(options.setup())
   test = with Plunger, Valve, Probe, Delay = edit bench { titration.run() }

@@ -1,5 +1,5 @@
 // These tests run the real main on a simulated machine.
-import server/scenarios { CommandResult, run_command }
+import server/scenarios { CommandResult, run_command, start_command }
 
 fn with_tool(scene: fn()) { scenarios.run(main, autostart: false, scene) }
 
@@ -59,6 +59,16 @@ test "each fault is named, and leaves no end point" with scenarios {
     run = run_command(trouble.arguments)
     expect run.exit_code == 1 and not run.stdout.contains("End point")
     expect run.stdout.ends_with("{trouble.message}\nNo result.\n")
+  })
+}
+
+test "a report that can't be written exits with 3, whatever the outcome" with scenarios {
+  arguments = each("--millimoles 0.01", "--probe-slope 90")
+  with_tool(() => {
+    process = start_command(arguments)
+    process.close_output()
+    expect process.wait_for_exit(1s) == 3
+    expect process.stderr().contains("titrate: the report is incomplete")
   })
 }
 
