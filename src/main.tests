@@ -1,5 +1,6 @@
 // These tests run the real main on a simulated machine.
 import server/scenarios { CommandResult, run_command, start_command }
+import ./volume { Milliliters }
 
 fn with_tool(scene: fn()) { scenarios.run(main, autostart: false, scene) }
 
@@ -19,6 +20,26 @@ test "a good test ends with its totals and the end point" with scenarios {
       End point:  12.4995 mL (24999 steps)
 
       """)
+  })
+}
+
+test "the printed doses add up to each total, and to what was delivered" with scenarios {
+  // The pH falls in the first dose, since the noise is larger than the rise.
+  with_tool(() => {
+    report = run_command("--millimoles 2 --acid hydrochloric --probe-noise 0.08").stdout
+    rows = report.split_text("\n\n").list()[1].lines()
+    expect rows[1] == "  0.0000              1.393"
+    var total: Milliliters = 0, previous_ph = 1.393, falls = 0
+    for row in rows[2..] {
+      [shown_total, dose, shown_ph] = row.words().list() else panic("not a dose: {row}")
+      total += Milliliters.read(dose) else panic("not a volume: {dose}")
+      expect shown_total == "{total}"
+      ph = shown_ph.to_float() else panic("not a pH: {shown_ph}")
+      if ph < previous_ph { falls += 1 }
+      previous_ph = ph
+    }
+
+    expect falls > 0 and report.contains("Delivered:  {total} mL")
   })
 }
 
@@ -46,6 +67,7 @@ table Trouble | arguments: Str                                        | message:
   slack       | "--slack 201"                                         | "the gears have more than 200 steps of slack"
   no_gears    | "--slack 99999"                                       | "the plunger never reached the full mark"
   slow        | "--probe-lag 30s"                                     | "the probe never settled in the pH 4 buffer"
+  late_drift  | "--break drift --break-at 20s"                        | "the probe never settled in the pH 10 buffer"
   noisy       | "--probe-noise 1"                                     | "the probe never settled in the pH 4 buffer"
   offset      | "--probe-offset -30.01 --probe-lag 0s --probe-noise 0" | "its offset is -30.1 mV, and must be within 30 mV"
   slope       | "--probe-slope 105.01 --probe-lag 0s --probe-noise 0" | "its slope is 105.1%, and must be 95% to 105%"

@@ -1,5 +1,6 @@
 // Words a test's record for the person who ran it.
 import ./burette { Burette, max_slack }
+import ./curve { Dose, Point }
 import ./electrode { Calibration, ideal_span }
 import ./fault { Fault }
 import ./hardware { Vessel, steps_per_ml }
@@ -7,9 +8,17 @@ import ./plot
 import ./titration { Outcome, Record, Test, beaker_room, final_ph }
 import ./volume { volume_of }
 
+part report_spec
+
 type Tenths = Decimal(1)
 
 pub fn render(test: Test, elapsed: Duration) -> Text {
+  claim any plot.draw(doses, marked) returned picture {
+    doses == test.record.doses
+      and (if test.outcome is :end_point(steps) { marked == steps } else { marked is none })
+      and is_report_of(result, test, elapsed.seconds(), picture)
+  }
+
   record = test.record
   var sections = List<Text>()
   if record.calibration is some(calibration) { sections.push(describe_probe(calibration)) }
@@ -38,6 +47,8 @@ fn offset_millivolts(offset: Int) -> Tenths {
 }
 
 fn tabulate(record: Record) -> Text {
+  claim if record.start is some(start) { result.bytes == table_lines(start, record.doses) }
+
   var text = row("total mL", "dose mL", "pH")
   if record.start is some(start) { text += row("{volume_of(start.steps)}", "", "{start.ph}") }
   for dose in record.doses {
@@ -52,6 +63,8 @@ fn row(total: Str, dose: Str, ph: Str) -> Text {
 }
 
 fn describe_totals(burette: Burette, elapsed: Duration) -> Text {
+  claim result.bytes == totals_lines(burette, elapsed.seconds())
+
   seconds = elapsed.seconds()
   "Delivered:  {describe_volume(burette.delivered)}\n"
     + "Fills:      {burette.fills}, with {count_steps(burette.slack_taken_up)} of slack taken up\n"
@@ -59,6 +72,8 @@ fn describe_totals(burette: Burette, elapsed: Duration) -> Text {
 }
 
 fn describe_outcome(outcome: Outcome) -> Text {
+  claim result.bytes == outcome_lines(outcome)
+
   match outcome {
     :end_point(steps) => "Faults:     none\nEnd point:  {describe_volume(steps)}\n"
     :fault(fault) => "Fault:      {describe_fault(fault)}\nNo result.\n"
