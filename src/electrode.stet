@@ -18,6 +18,18 @@ spec fn is_within_tolerance(at_4: Int, at_10: Int) -> Bool {
   337_212 <= at_4 - at_10 <= 372_708 and -60_000 <= at_4 + at_10 <= 60_000
 }
 
+// It's halfway between the buffers' readings, rounded away from zero.
+spec fn is_offset_of(offset: Int, at_4: Int, at_10: Int) -> Bool {
+  sum = at_4 + at_10
+  if sum >= 0 { sum <= 2 * offset <= sum + 1 } else { sum - 1 <= 2 * offset <= sum }
+}
+
+// The microvolts at pH 7. Rounding toward zero would show a probe that just fails as on the limit.
+fn offset_between(at_4: Microvolts, at_10: Microvolts) -> Int {
+  sum = at_4 + at_10
+  sum.sign() * sum.abs().ceil_div(2)
+}
+
 // Only a probe that passed has one of these, and nothing else can give a pH.
 pub type Calibration { at_4: Microvolts, at_10: Microvolts }
   claim is_within_tolerance(@at_4, @at_10)
@@ -26,9 +38,19 @@ fn Calibration.from_buffers(at_4: Microvolts, at_10: Microvolts) -> Calibration 
   claim succeeds == is_within_tolerance(at_4, at_10)
   claim if succeeds { result.at_4 == at_4 and result.at_10 == at_10 }
 
+  // A refusal gives the probe's own figure, and that figure is outside its limits.
+  claim if fails Fault.bad_slope(shown) {
+    shown == at_4 - at_10 and not (337_212 <= shown <= 372_708)
+  }
+
+  claim if fails Fault.bad_offset(shown) {
+    is_offset_of(shown, at_4, at_10) and shown.abs() > 30_000
+  }
+
   span = at_4 - at_10
   if not (95 * ideal_span <= 100 * span <= 105 * ideal_span) { fail Fault.bad_slope(span) }
-  if (at_4 + at_10).abs() > 2 * 30_000 { fail Fault.bad_offset((at_4 + at_10) / 2) }
+  offset = offset_between(at_4, at_10)
+  if offset.abs() > 30_000 { fail Fault.bad_offset(offset) }
   Calibration { at_4, at_10 }
 }
 
@@ -43,8 +65,17 @@ pub spec fn is_dipped_in(vessel: Vessel) -> Bool {
   last Probe.dip(into) returned _ and into == vessel
 }
 
-pub fn Calibration.span(self) -> Int { @at_4 - @at_10 }
-pub fn Calibration.offset(self) -> Int { (@at_4 + @at_10) / 2 }
+pub fn Calibration.span(self) -> Int {
+  claim @at_10 + result == @at_4
+
+  @at_4 - @at_10
+}
+
+pub fn Calibration.offset(self) -> Int {
+  claim is_offset_of(result, @at_4, @at_10)
+
+  offset_between(@at_4, @at_10)
+}
 
 // Returns none if no liquid could give this reading, as when the probe is unplugged.
 fn Calibration.ph(self, reading: Microvolts) -> Ph? {

@@ -70,6 +70,7 @@ table Trouble | arguments: Str                                        | message:
   late_drift  | "--break drift --break-at 20s"                        | "the probe never settled in the pH 10 buffer"
   noisy       | "--probe-noise 1"                                     | "the probe never settled in the pH 4 buffer"
   offset      | "--probe-offset -30.01 --probe-lag 0s --probe-noise 0" | "its offset is -30.1 mV, and must be within 30 mV"
+  barely      | "--probe-offset 30.0005 --probe-lag 0s --probe-noise 0" | "its offset is 30.1 mV, and must be within 30 mV"
   slope       | "--probe-slope 105.01 --probe-lag 0s --probe-noise 0" | "its slope is 105.1%, and must be 95% to 105%"
   strong      | "--millimoles 20"                                     | "still below pH 11 after 100 mL, which fills the beaker"
   weak        | "--acid boric"                                        | "the curve has no clear jump"

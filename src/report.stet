@@ -36,6 +36,9 @@ fn describe_probe(calibration: Calibration) -> Text {
 
 // These two round away from the ideal, so that a probe that just fails doesn't seem to pass.
 fn slope_percent(span: Int) -> Tenths {
+  claim (95 <= result <= 105) == (337_212 <= span <= 372_708)
+  claim (result.units * 354_960 - 1000 * span).abs() < 354_960
+
   tenths = 1000 * span
   Tenths.units(
     if span < ideal_span { tenths.floor_div(ideal_span) } else { tenths.ceil_div(ideal_span) }
@@ -43,6 +46,9 @@ fn slope_percent(span: Int) -> Tenths {
 }
 
 fn offset_millivolts(offset: Int) -> Tenths {
+  claim (-30 <= result <= 30) == (-30_000 <= offset <= 30_000)
+  claim (result.units * 100 - offset).abs() < 100
+
   Tenths.units(offset.sign() * offset.abs().ceil_div(100))
 }
 

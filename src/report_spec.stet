@@ -1,6 +1,5 @@
 // What the report has to say, for its claims. Don't share these with the code that writes it, or
-// one slip would change both. The plot, the probe's line and the words for a fault are taken as
-// they are.
+// one slip would change both. The plot and the words for a fault are taken as they are.
 part of report
 
 spec fn is_report_of(text: Str, test: Test, seconds: Int, picture: Text?) -> Bool {
@@ -13,7 +12,9 @@ spec fn is_report_of(text: Str, test: Test, seconds: Int, picture: Text?) -> Boo
 }
 
 spec fn probe_section(calibration: Calibration?) -> [u8] {
-  if calibration is some(passed) { describe_probe(passed).bytes + ['\n'] } else { [] }
+  passed = calibration else return []
+  slope = slope_percent(passed.span())
+  "Probe:      slope {slope}%, offset {offset_millivolts(passed.offset())} mV\n".bytes + ['\n']
 }
 
 spec fn table_section(record: Record) -> [u8] {
