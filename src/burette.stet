@@ -143,6 +143,10 @@ fn Burette.refill(edit self) {
   claim before Plunger.pull() { is_fill_sound() }
   claim before Valve.turn(_) { is_fill_sound() }
   claim succeeds == is_fill_sound()
+  claim if fails fault {
+    (turn_valve failed fault) or (draw_until_full failed fault) or take_up_slack failed fault
+  }
+
   claim (fails Fault.motor_stalled) == has_stalled()
 
   claim if succeeds { is_seated_at(:sample) and is_slack_taken_up() }
@@ -183,6 +187,7 @@ fn turn_valve(to: Outlet) {
 fn draw_until_full() {
   // It gives up after two strokes' worth of pulling, and only if the plunger still isn't full.
   claim Plunger.pull.calls.size <= 20_000
+  claim succeeds or fails Fault.motor_stalled or fails Fault.never_full
   claim if fails Fault.never_full {
     Plunger.pull.calls.size == 20_000 and Plunger.is_full.calls.size == 20_001
   }
@@ -205,6 +210,7 @@ fn draw_until_full() {
 fn take_up_slack() -> Size {
   claim if succeeds { result <= 200 and Plunger.push.calls.size == result + 1 }
   claim (fails Fault.motor_stalled) == has_stalled()
+  claim succeeds or fails Fault.motor_stalled or fails Fault.too_much_slack
   claim if fails Fault.too_much_slack {
     Plunger.push.calls.size == 201 and Plunger.is_full never returned false
   }

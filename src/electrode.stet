@@ -39,6 +39,7 @@ fn Calibration.from_buffers(at_4: Microvolts, at_10: Microvolts) -> Calibration 
   claim if succeeds { result.at_4 == at_4 and result.at_10 == at_10 }
 
   // A refusal gives the probe's own figure, and that figure is outside its limits.
+  claim succeeds or fails Fault.bad_slope(_) or fails Fault.bad_offset(_)
   claim if fails Fault.bad_slope(shown) {
     shown == at_4 - at_10 and not (337_212 <= shown <= 372_708)
   }
@@ -102,6 +103,13 @@ pub fn calibrate() -> Calibration {
   }
 
   claim if succeeds { is_dipped_in(:sample) }
+  claim if fails fault {
+    (read_settled failed fault) or Calibration.from_buffers failed fault
+  }
+
+  claim before Calibration.from_buffers(first, second) {
+    (read_settled(:buffer_4) returned first) and read_settled(:buffer_10) returned second
+  }
 
   Probe.dip(:buffer_4)
   at_4 = read_settled(:buffer_4)
@@ -115,6 +123,11 @@ pub fn calibrate() -> Calibration {
 pub fn Calibration.measure_sample(self) -> Ph {
   claim if succeeds {
     last read_settled(vessel) returned reading and vessel == :sample and @reads_as(reading, result)
+  }
+
+  claim if fails fault {
+    (read_settled failed fault)
+      or (fault is :off_scale and last read_settled returned reading and @ph(reading) is none)
   }
 
   @ph(read_settled(:sample)) else fail Fault.off_scale

@@ -210,6 +210,7 @@ fn measure(calibration: Calibration, steps: Size) -> Point {
   claim if succeeds { result.steps == steps }
   claim if succeeds { Calibration.measure_sample(calibration) returned result.ph }
   claim if succeeds { electrode.read_settled never failed }
+  claim if fails fault { Calibration.measure_sample failed fault }
   claim never uses Plunger
 
   Point { steps, ph: calibration.measure_sample() }

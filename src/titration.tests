@@ -4,6 +4,8 @@ import ./hardware { Delay }
 
 type Micromoles = Int where 10 <= it <= 3000
 type Slack = Int where 0 <= it <= 200
+type Acidic = Int where 0 <= it < 11_000  // Thousandths of a pH.
+type Readings = List<Acidic> where it.size <= 12
 type Seconds = Int where 0 <= it <= 700
 
 // How many molecules of titrant it takes to neutralize one of the acid.
@@ -121,4 +123,17 @@ test "dosing stops at pH 11 exactly, and not before" {
 test "a sample that starts at pH 11 gets nothing" {
   test = run_reading([11])
   expect test.outcome == :fault(:no_clear_jump) and test.record.burette == Burette.new()
+}
+
+test "however the readings jump about, all are kept, and a result is inside the curve" (
+  readings: Readings,
+) {
+  values = readings.map(units => Ph.units(units)) + [14]
+  test = run_reading(values)
+  record = test.record
+  expect record.start?.ph == values[0] and record.doses.map(dose => dose.to.ph) == values[1..]
+  match test.outcome {
+    :end_point(steps) => expect 0 < steps < record.burette.delivered
+    :fault(fault) => expect fault == :no_clear_jump
+  }
 }
