@@ -197,8 +197,6 @@ fn draw_until_full() {
 
   var pulls = 0
   while not Plunger.is_full() {
-    invariant not has_stalled()
-
     if pulls == max_pulls { fail Fault.never_full }
     if Plunger.pull() is :stalled { fail Fault.motor_stalled }
     pulls += 1
