@@ -102,6 +102,8 @@ pub fn calibrate() -> Calibration {
     (Calibration.from_buffers returned result) and read_settled never failed
   }
 
+  // There's no second try.
+  claim read_settled.calls.size <= 2 and Calibration.from_buffers.calls.size <= 1
   claim if succeeds { is_dipped_in(:sample) }
   claim if fails fault {
     (read_settled failed fault) or Calibration.from_buffers failed fault

@@ -102,6 +102,7 @@ pub fn run() -> Test {
   // The curve has every reading, in order, and nothing else, even after a fault.
   claim result.record.readings() == readings_taken() and result.record.is_unbroken()
 
+  // Each dose on the curve has the size that the method gives it.
   claim is_sized_by_slope(result.record.doses)
 
   // Each dose follows a fresh reading below pH 11.
@@ -129,7 +130,10 @@ pub fn run() -> Test {
     (Calibration.from_buffers returned _) and electrode.read_settled never failed
   }
 
+  claim every electrode.calibrate() failed fault { result.outcome == :fault(fault) }
+  claim every measure(_, _) failed fault { result.outcome == :fault(fault) }
   claim never uses Probe.read except [electrode.read_settled]
+  claim never uses Probe except [electrode.calibrate, measure]
   claim before Plunger.push() { Calibration.from_buffers returned _ }
 
   // Each reading is taken in the liquid that it's used for, and converted by the calibration that's
@@ -170,6 +174,8 @@ fn trace_curve(edit record: Record) {
   claim is_sized_by_slope(record.doses)
   claim if fails fault { has_met(fault) } else { has_reached_final_ph() }
   claim every Burette.dispense(_, _) failed fault { fails fault }
+  claim every electrode.calibrate() failed fault { fails fault }
+  claim every measure(_, _) failed fault { fails fault }
   claim if succeeds {
     (Calibration.from_buffers returned _) and electrode.read_settled never failed
   }
@@ -209,6 +215,7 @@ fn trace_curve(edit record: Record) {
 fn measure(calibration: Calibration, steps: Size) -> Point {
   claim if succeeds { result.steps == steps }
   claim if succeeds { Calibration.measure_sample(calibration) returned result.ph }
+  claim electrode.read_settled.calls.size == 1  // No reading is thrown away for another.
   claim if succeeds { electrode.read_settled never failed }
   claim if fails fault { Calibration.measure_sample failed fault }
   claim never uses Plunger
