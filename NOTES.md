@@ -16,6 +16,8 @@
 4. A probe that fails calibration, or that never settles, gives me no result.
 5. The result is the steepest point of the printed curve, and a curve with no clear jump has none.
 6. Doses shrink as the curve steepens, so a test is short and still doesn't overshoot.
+7. The plunger is never driven past either end of the syringe.
+8. The printed curve has every reading of my sample, in order, and each was taken in my sample.
 
 ## Other rules
 - A jump is clear if its dose raised the pH, was at most 0.05 mL, and has a dose that's under half as
