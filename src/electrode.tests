@@ -18,6 +18,10 @@ test "a weak, dead, reversed or overeager probe fails on its slope" {
   expect calibrate_on(Setup { probe_slope: each(94.5, 0.0, -100.0, 105.5) }) fails :bad_slope(_)
 }
 
+test "a slow probe that's well over the limit doesn't pass by being read early" {
+  expect calibrate_on(Setup { probe_slope: 105.6, probe_lag: 10s }) fails _
+}
+
 test "a probe that's frozen or unplugged is steady, but fails on its slope" {
   expect calibrate_on(Setup { breakdown: each(:freeze, :cable) }) fails :bad_slope(_)
 }

@@ -2,6 +2,8 @@ import ./bench { Bench, Breakdown, Setup }
 import ./chemistry { Acid, Sample }
 import ./hardware { Delay }
 
+const steps_per_micromole = 20  // At 0.1 mol/L.
+
 type Micromoles = Int where 10 <= it <= 3000
 type Slack = Int where 0 <= it <= 200
 type Acidic = Int where 0 <= it < 11_000  // Thousandths of a pH.
@@ -25,10 +27,15 @@ fn run_on(setup: Setup) -> Test {
   test
 }
 
-// At 0.1 mol/L, a micromole of titrant is 20 steps. The answer has to be within 0.01 mL.
-fn expect_end_point(test: Test, micromoles: Int) {
+// The answer has to be within 0.01 mL.
+fn expect_end_point(test: Test, true_steps: Int) {
   :end_point(steps) = test.outcome else panic("no result: {test.outcome}")
-  expect (steps - 20 * micromoles).abs() <= 20
+  expect (steps - true_steps).abs() <= 20
+}
+
+// Citric acid has the broadest peak, so a reading that's a little out moves its end point the most.
+fn citric_needing(steps: Int) -> Sample {
+  Sample { acid: :citric, millimoles: F64(steps) / F64(3 * 1000 * steps_per_micromole) }
 }
 
 test "the end point is where the chemistry says" (
@@ -38,13 +45,20 @@ test "the end point is where the chemistry says" (
   seed: u8,
 ) {
   sample = Sample { acid: kind.acid, millimoles: F64(micromoles) / 1000.0 }
-  expect_end_point(run_on(Setup { sample, slack, seed }), micromoles * kind.protons)
+  true_steps = micromoles * kind.protons * steps_per_micromole
+  expect_end_point(run_on(Setup { sample, slack, seed }), true_steps)
 }
 
 test "a broad peak, where two doses are almost equally steep, is still located" {
   (micromoles, seed) = each((2881, 1), (2930, 30), (2333, 0))
   sample = Sample { acid: :citric, millimoles: F64(micromoles) / 1000.0 }
-  expect_end_point(run_on(Setup { sample, seed }), 3 * micromoles)
+  expect_end_point(run_on(Setup { sample, seed }), 3 * micromoles * steps_per_micromole)
+}
+
+test "a refill in the middle of a broad peak doesn't move the end point" {
+  // The fifteenth fill runs out at 149,985 steps, and the eighteenth at 179,982.
+  (steps, seed) = each((149_976, 42_072), (179_988, 7))
+  expect_end_point(run_on(Setup { sample: citric_needing(steps), seed }), steps)
 }
 
 test "slack makes no difference to the curve" {
@@ -80,7 +94,7 @@ test "a breakdown partway through gives its fault, and keeps the curve so far" {
 
 test "no breakdown, at any time, gives a wrong result" (breakdown: Breakdown, seconds: Seconds) {
   test = run_on(Setup { breakdown, breaks_at: 1s * seconds })
-  if test.outcome is :end_point(_) { expect_end_point(test, 1250) }
+  if test.outcome is :end_point(_) { expect_end_point(test, 1250 * steps_per_micromole) }
 }
 
 test "too much acid fills the beaker exactly, and gives no result" {
