@@ -1,6 +1,10 @@
 import ./bench { Bench, Setup }
 import ./chemistry { Acid, Sample }
 
+type QuickLag = Int where 0 <= it <= 1500  // Milliseconds, up to the usual probe's.
+type Lag = Int where 0 <= it <= 20_000
+type HeadStart = Int where 0 <= it <= 15_000
+
 fn calibrate_on(setup: Setup) -> Calibration {
   var bench = Bench.new(setup)
   with Probe, Delay = edit bench { calibrate() }
@@ -12,6 +16,37 @@ test "calibration finds the probe's real slope and offset" {
   found = calibrate_on(Setup { probe_slope, probe_offset })
   expect (F64(found.span()) * 100.0 / F64(ideal_span) - probe_slope).abs() < 0.1
   expect (F64(found.offset()) / 1000.0 - probe_offset).abs() < 0.2
+}
+
+// At the broadest peak, an error of 0.2 mV is enough to make the wrong dose the steepest.
+test "a settled reading is within 0.1 mV of where the probe is heading, whenever it's begun" (
+  lag: QuickLag,
+  head_start: HeadStart,
+  is_rising: Bool,
+) {
+  (vessel, heading) = if is_rising {
+    (Vessel.buffer_4, 177_480)
+  } else {
+    (Vessel.buffer_10, -177_480)
+  }
+
+  probe_lag = 1ms * lag
+  var bench =
+    Bench.new(Setup { probe_slope: 100.0, probe_offset: 0.0, probe_noise: 0.0, probe_lag })
+  with Probe, Delay = edit bench {
+    Probe.dip(vessel)
+    Delay.wait(1ms * head_start)
+    expect (read_settled(vessel) - heading).abs() <= 100
+  }
+}
+
+test "however slow a probe is, it passes with its real slope or not at all" (lag: Lag) {
+  found = calibrate_on(Setup { probe_slope: 100.0, probe_lag: 1ms * lag }) catch fault {
+    expect fault is :never_settled(_) and lag > 7000
+    return
+  }
+
+  expect (F64(found.span()) * 100.0 / F64(ideal_span) - 100.0).abs() < 0.4
 }
 
 test "a weak, dead, reversed or overeager probe fails on its slope" {

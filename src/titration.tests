@@ -8,6 +8,8 @@ type Micromoles = Int where 10 <= it <= 3000
 type Slack = Int where 0 <= it <= 200
 type Acidic = Int where 0 <= it < 11_000  // Thousandths of a pH.
 type Readings = List<Acidic> where it.size <= 12
+type Fills = Int where 1 <= it <= 18
+type Nearby = Int where -20 <= it <= 20  // Steps.
 type Seconds = Int where 0 <= it <= 700
 
 // How many molecules of titrant it takes to neutralize one of the acid.
@@ -58,6 +60,15 @@ test "a broad peak, where two doses are almost equally steep, is still located" 
 test "a refill in the middle of a broad peak doesn't move the end point" {
   // The fifteenth fill runs out at 149,985 steps, and the eighteenth at 179,982.
   (steps, seed) = each((149_976, 42_072), (179_988, 7))
+  expect_end_point(run_on(Setup { sample: citric_needing(steps), seed }), steps)
+}
+
+test "the end point is right wherever a refill falls in the jump" (
+  fills: Fills,
+  beyond: Nearby,
+  seed: u8,
+) {
+  steps = 9999 * fills + beyond
   expect_end_point(run_on(Setup { sample: citric_needing(steps), seed }), steps)
 }
 
