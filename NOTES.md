@@ -30,6 +30,7 @@
 - Gears with more than 200 steps of slack are a fault. So is a valve that takes 3 s to turn, a plunger
   that isn't full after two strokes' worth of pulling, and a sample that reads outside pH 0 to 14.
 - The valve is looked at every 20 ms, so the last look that can find it in place is at 2.98 s.
+- A probe whose lag is over about 8 s is still creeping after its minute, so it never settles.
 - The first fault ends the test, and nothing is retried. The readings so far and the totals are still
   printed, on standard output. The total includes a dose that the fault cut short.
 - The fills and their slack include the first fill, and leave out one that a fault interrupted.

@@ -4,11 +4,17 @@ import ./hardware { Delay, Microvolts, Probe, Vessel, full_scale, ideal_slope }
 
 pub type Ph = Decimal(3)
 
-// The probe has settled once it stays within 0.5 mV for 3 s. It's given a minute to do that.
+// The probe has settled once it stays within 0.5 mV for 3 s, and has stopped creeping. It's given
+// a minute to do that.
 const read_interval = 100ms
 const reads_per_window = 30
+const reads_per_half = reads_per_window / 2
 const max_spread = 500
 const max_windows = 20
+
+// The most microvolts between the means of a window's two halves. The spread has to leave room for
+// noise, so by itself it would pass a probe that's still catching up with the liquid.
+const max_creep = 80
 
 // The ideal microvolts between pH 4 and pH 10.
 pub const ideal_span = 6 * ideal_slope
@@ -154,6 +160,8 @@ fn read_settled(vessel: Vessel) -> Microvolts {
   fail Fault.never_settled(vessel)
 }
 
+spec fn readings() -> [Int] { Probe.read.calls.map(call => call.result else 0) }
+
 // Watches the probe for one window, and returns its mean if it held steady throughout.
 fn read_window() -> Microvolts? {
   // A window is 30 readings, each taken after a wait of 0.1 s.
@@ -161,33 +169,41 @@ fn read_window() -> Microvolts? {
   claim before Delay.wait(time) { time == 100ms }
   claim before Probe.read() { Delay.wait.calls.size == Probe.read.calls.size + 1 }
 
+  // It's steady if they're within 0.5 mV, and the two halves' means are within 0.08 mV.
   claim (result is not none)
-    == every Probe.read() returned one {
-      every Probe.read() returned other { one - other <= 500 }
-    }
+    == ((readings()[..15].sum() - readings()[15..].sum()).abs() <= 15 * 80
+      and every Probe.read() returned one {
+        every Probe.read() returned other { one - other <= 500 }
+      })
 
-  claim if result is some(mean) {
-    mean == Probe.read.calls.sum(call => call.result else 0) / 30
-  }
+  claim if result is some(mean) { mean == readings().sum() / 30 }
 
   claim if result is some(mean) {
     every Probe.read() returned reading { mean - 500 <= reading <= mean + 500 }
   }
 
-  var low = full_scale, high = -full_scale, sum = 0
+  var low = full_scale, high = -full_scale, sum = 0, early_sum = 0
   for count in 0..reads_per_window {
     invariant count * low <= sum <= count * high
     invariant every Probe.read() returned reading { low <= reading <= high }
     invariant count == 0 or ((Probe.read returned low) and (Probe.read returned high))
     invariant count > 0 or (low == full_scale and high == -full_scale)
-    invariant sum == Probe.read.calls.sum(call => call.result else 0)
+    invariant sum == readings().sum()
+    invariant early_sum == if count <= 15 { sum } else { readings()[..15].sum() }
 
+    spec earlier = readings()
     Delay.wait(read_interval)
     reading = Probe.read()
+    prove readings() == earlier + [reading]
+    prove if count >= 15 { readings()[..15] == earlier[..15] }
     low = min(low, reading)
     high = max(high, reading)
     sum += reading
+    if count < reads_per_half { early_sum += reading }
   }
 
-  if high - low <= max_spread { sum / reads_per_window } else { none }
+  late_sum = sum - early_sum
+  is_steady =
+    high - low <= max_spread and (late_sum - early_sum).abs() <= reads_per_half * max_creep
+  if is_steady { sum / reads_per_window } else { none }
 }

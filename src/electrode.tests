@@ -89,6 +89,18 @@ test "one stray reading spoils a window if it's more than 0.5 mV out" {
   }
 }
 
+test "a window is spoiled if its halves are more than 0.08 mV apart" {
+  (late, mean) = each((1080, some(1040)), (1081, none), (920, some(960)), (919, none))
+  var bench = Bench.new(Setup {})
+  with Probe, Delay = edit bench {
+    for at in 0..30 {
+      Probe.read.answer_next(if at < 15 { 1000 } else { late })
+    }
+
+    expect read_window() == mean
+  }
+}
+
 test "a pH is read off the line through the buffers, and only from 0 to 14" {
   line = Calibration.from_buffers(190_000, -170_000)
   expect line.ph(190_000) == 4.0 and line.ph(10_000) == 7.0 and line.ph(-170_000) == 10.0

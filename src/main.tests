@@ -8,14 +8,14 @@ test "a good test ends with its totals and the end point" with scenarios {
   with_tool(() => {
     run = run_command("")
     expect run.exit_code == 0 and run.stderr == ""
-    expect run.stdout.starts_with("Probe:      slope 98.4%, offset 6.0 mV\n\n")
-    expect run.stdout.contains("total mL   dose mL       pH\n  0.0000              3.183\n")
-    expect run.stdout.contains(" 12.4970    0.0050    8.241\n 12.5020    0.0050    8.724\n")
+    expect run.stdout.starts_with("Probe:      slope 98.4%, offset 6.1 mV\n\n")
+    expect run.stdout.contains("total mL   dose mL       pH\n  0.0000              3.186\n")
+    expect run.stdout.contains(" 12.4970    0.0050    8.244\n 12.5020    0.0050    8.728\n")
     expect run.stdout.contains("\n 7 |{" ".repeat(60)}**\n")
     expect run.stdout.ends_with("""
-      Delivered:  13.1685 mL (26337 steps)
+      Delivered:  13.1655 mL (26331 steps)
       Fills:      3, with 111 steps of slack taken up
-      Time:       11 min 48 s
+      Time:       12 min 18 s
       Faults:     none
       End point:  12.4995 mL (24999 steps)
 
@@ -26,10 +26,10 @@ test "a good test ends with its totals and the end point" with scenarios {
 test "the printed doses add up to each total, and to what was delivered" with scenarios {
   // The pH falls in the first dose, since the noise is larger than the rise.
   with_tool(() => {
-    report = run_command("--millimoles 2 --acid hydrochloric --probe-noise 0.08").stdout
+    report = run_command("--millimoles 2 --acid hydrochloric --probe-noise 0.08 --seed 3").stdout
     rows = report.split_text("\n\n").list()[1].lines()
-    expect rows[1] == "  0.0000              1.393"
-    var total: Milliliters = 0, previous_ph = 1.393, falls = 0
+    expect rows[1] == "  0.0000              1.397"
+    var total: Milliliters = 0, previous_ph = 1.397, falls = 0
     for row in rows[2..] {
       [shown_total, dose, shown_ph] = row.words().list() else panic("not a dose: {row}")
       total += Milliliters.read(dose) else panic("not a volume: {dose}")

@@ -22,7 +22,7 @@ expect 2 '--millimoles' --millimoles 501
 
 # The longest test that has a result, through 20 fills of the loosest gears that pass.
 expect 0 'Fills:      20, with 4000 steps of slack' --millimoles 9.8 --slack 200
-expect 0 'End point:  98.00' --millimoles 9.8 --slack 200
+expect 0 'End point:  97.9995 mL' --millimoles 9.8 --slack 200
 
 # The far ends of the options' ranges.
 expect 1 'Delivered:  100.0000 mL (200000 steps)' --acid citric --millimoles 500
