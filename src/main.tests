@@ -85,6 +85,14 @@ test "each fault is named, and leaves no end point" with scenarios {
   })
 }
 
+test "a frozen probe isn't reported as a sample that stayed acidic" with scenarios {
+  // The sample passed pH 11 at about 13 mL, and ends near pH 13.
+  with_tool(() => {
+    run = run_command("--break freeze --break-at 3m")
+    expect run.exit_code == 1 and not run.stdout.contains("the sample was still below")
+  })
+}
+
 test "a report that can't be written exits with 3, whatever the outcome" with scenarios {
   arguments = each("--millimoles 0.01", "--probe-slope 90")
   with_tool(() => {
