@@ -2,6 +2,8 @@
 import server/scenarios { CommandResult, run_command, start_command }
 import ./volume { Milliliters }
 
+type Seconds = Int where 0 <= it <= 750
+
 fn with_tool(scene: fn()) { scenarios.run(main, autostart: false, scene) }
 
 test "a good test ends with its totals and the end point" with scenarios {
@@ -82,6 +84,25 @@ test "each fault is named, and leaves no end point" with scenarios {
     run = run_command(trouble.arguments)
     expect run.exit_code == 1 and not run.stdout.contains("End point")
     expect run.stdout.ends_with("{trouble.message}\nNo result.\n")
+  })
+}
+
+table part_behind(breakdown: Breakdown) -> Str {
+  :valve                      => "valve"
+  :motor                      => "motor"
+  :drift or :freeze or :cable => "probe"
+}
+
+test "whatever breaks, and whenever, a fault names that part" (seconds: Seconds) with scenarios {
+  breakdown = each(Breakdown.all)
+  with_tool(() => {
+    run = run_command("--break {breakdown.name} --break-at {seconds}s")
+    (_, fault) = run.stdout.cut_text("Fault: ")
+    if fault is some(words) {
+      expect words.contains(part_behind(breakdown))
+    } else {
+      expect run.stdout.ends_with("End point:  12.4995 mL (24999 steps)\n")
+    }
   })
 }
 
