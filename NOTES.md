@@ -25,8 +25,8 @@
 - Of several equally steep doses, the first is the jump. An acid with several protons has one end
   point, at its steepest jump.
 - The first dose is the smallest. A fall in pH shrinks the next dose as much as a rise does.
-- The last dose is cut short to fit the beaker's 100 mL. A sample that's still below pH 11 then is a
-  fault, even if its jump has passed.
+- The last dose is cut short to fit the beaker's 100 mL. A reading that's still below pH 11 then is a
+  fault, even if the jump has passed. It names both causes: too much acid, or a probe that's stuck.
 - Gears with more than 200 steps of slack are a fault. So is a valve that takes 3 s to turn, a plunger
   that isn't full after two strokes' worth of pulling, and a sample that reads outside pH 0 to 14.
 - The valve is looked at every 20 ms, so the last look that can find it in place is at 2.98 s.

@@ -74,7 +74,7 @@ table Trouble | arguments: Str                                        | message:
   offset      | "--probe-offset -30.01 --probe-lag 0s --probe-noise 0" | "its offset is -30.1 mV, and must be within 30 mV"
   barely      | "--probe-offset 30.0005 --probe-lag 0s --probe-noise 0" | "its offset is 30.1 mV, and must be within 30 mV"
   slope       | "--probe-slope 105.01 --probe-lag 0s --probe-noise 0" | "its slope is 105.1%, and must be 95% to 105%"
-  strong      | "--millimoles 20"                                     | "still below pH 11 after 100 mL, which fills the beaker"
+  strong      | "--millimoles 20"                                     | "the probe still read below pH 11 after 100 mL, which fills the beaker: there's too much acid, or the probe has stopped responding"
   weak        | "--acid boric"                                        | "the curve has no clear jump"
 }
 
@@ -111,6 +111,7 @@ test "a frozen probe isn't reported as a sample that stayed acidic" with scenari
   with_tool(() => {
     run = run_command("--break freeze --break-at 3m")
     expect run.exit_code == 1 and not run.stdout.contains("the sample was still below")
+    expect run.stdout.ends_with("or the probe has stopped responding\nNo result.\n")
   })
 }
 

@@ -100,7 +100,8 @@ fn describe_fault(fault: Fault) -> Text {
       "the probe failed calibration: its slope is {slope_percent(span)}%, and must be 95% to 105%"
     :bad_offset(offset) => "the probe failed calibration: its offset is {offset_millivolts(offset)} mV, and must be within 30 mV"
     :off_scale => "the probe's reading is outside pH 0 to 14"
-    :beaker_full => "the sample was still below pH {final_ph.to_int(:down)} after {beaker_room / steps_per_ml} mL, which fills the beaker"
+    :beaker_full => "the probe still read below pH {final_ph.to_int(:down)} after {beaker_room / steps_per_ml} mL, "
+      + "which fills the beaker: there's too much acid, or the probe has stopped responding"
     :no_clear_jump => "the curve has no clear jump"
   }
 }
