@@ -129,6 +129,7 @@ pub fn calibrate() -> Calibration {
 }
 
 pub fn Calibration.measure_sample(self) -> Ph {
+  claim if succeeds { 0 <= result <= 14 }
   claim if succeeds {
     last read_settled(vessel) returned reading and vessel == :sample and @reads_as(reading, result)
   }

@@ -102,6 +102,9 @@ pub fn run() -> Test {
   // The curve has every reading, in order, and nothing else, even after a fault.
   claim result.record.readings() == readings_taken() and result.record.is_unbroken()
 
+  // A reading that no liquid could give is never taken for a pH, where it could pass for the jump.
+  claim every measure(_, _) returned point { 0 <= point.ph <= 14 }
+
   // Each dose on the curve has the size that the method gives it.
   claim is_sized_by_slope(result.record.doses)
 
