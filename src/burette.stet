@@ -138,6 +138,10 @@ fn Burette.refill(edit self) {
   claim before Plunger.pull() { switch_shows(is_full: false) }
   claim before Plunger.push() { switch_shows(is_full: true) }
 
+  // Each movement goes through a helper that limits how long it may take.
+  claim never uses Valve except [turn_valve]
+  claim never uses Plunger except [draw_until_full, take_up_slack]
+
   // It stops at the first fault, and for no other reason.
   claim before Plunger.push() { is_fill_sound() }
   claim before Plunger.pull() { is_fill_sound() }
