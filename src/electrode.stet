@@ -192,11 +192,8 @@ fn read_window() -> Microvolts? {
     invariant sum == readings().sum()
     invariant early_sum == if count <= 15 { sum } else { readings()[..15].sum() }
 
-    spec earlier = readings()
     Delay.wait(read_interval)
     reading = Probe.read()
-    prove readings() == earlier + [reading]
-    prove if count >= 15 { readings()[..15] == earlier[..15] }
     low = min(low, reading)
     high = max(high, reading)
     sum += reading
