@@ -6,7 +6,19 @@
 - The steepest point lies somewhere inside one dose. It's interpolated from the doses on either side,
   and rounded down to a whole step. Should it be a volume at which a reading was taken instead?
 - Every fault ends the test with no result, even one that comes after the jump. That's the safer
-  reading, but it throws away a curve that a person might have accepted.
+  reading, but it throws away a curve that a person might have accepted. So 9.9 mmol of
+  hydrochloric acid jumps at 99 mL and has no result, since the beaker fills before pH 11.
+- Should a jump have a least height? Today it's only compared with the other doses, so a rise of
+  0.004 pH on a flat curve counts, and so would a probe that lurched during a small dose. No setting
+  of the simulation has been found to do either.
+- Should there be a least volume for a result? A jump within the first few doses can be 0.002 mL
+  out, so 0.00095 mmol of hydrochloric acid reads 21% low, with no warning.
+- Should a probe that stops responding end the test early? Today it gets the whole 100 mL poured.
+- Should each refill check the count? The motor is taken at its word, so steps that it lost without
+  stalling would be reported as delivered. The pulls back to the full mark would show them.
+- Can the command start while the valve is still turning, as after a killed run? It assumes not, and
+  would send the valve on its way without waiting for it to come to rest.
+- Must a probe with a lag of over 8 s be usable? It would need more than a minute to settle.
 
 ## Rules that must always hold
 1. The reported volume counts exactly the steps that pushed liquid into my sample, and no slack or
