@@ -75,6 +75,7 @@ table Trouble | arguments: Str                                        | message:
   barely      | "--probe-offset 30.0005 --probe-lag 0s --probe-noise 0" | "its offset is 30.1 mV, and must be within 30 mV"
   slope       | "--probe-slope 105.01 --probe-lag 0s --probe-noise 0" | "its slope is 105.1%, and must be 95% to 105%"
   strong      | "--millimoles 20"                                     | "the probe still read below pH 11 after 100 mL, which fills the beaker: there's too much acid, or the probe has stopped responding"
+  trace       | "--acid hydrochloric --millimoles 0.00095"            | "the end point is under 0.1 mL, which is too little to measure: use more sample"
   weak        | "--acid boric"                                        | "the curve has no clear jump"
 }
 
