@@ -147,6 +147,9 @@ pub fn run() -> Test {
     electrode.calibrate returned calibration
   }
 
+  // No result is under 0.1 mL, where an error of a few steps would be a large part of it.
+  claim if result.outcome is :end_point(steps) { steps >= 200 }
+
   // The result is inside the steepest dose, which is at most 0.05 mL.
   claim if result.outcome is :end_point(steps) {
     any jump in result.record.doses {

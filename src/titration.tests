@@ -51,6 +51,14 @@ test "the end point is where the chemistry says" (
   expect_end_point(run_on(Setup { sample, slack, seed }), true_steps)
 }
 
+test "however small the sample, a result is within 5% of the truth" {
+  kind = each(Titratable.all)
+  steps = each(0..=220)
+  millimoles = F64(steps) / F64(kind.protons * 1000 * steps_per_micromole)
+  test = run_on(Setup { sample: Sample { acid: kind.acid, millimoles } })
+  if test.outcome is :end_point(found) { expect 20 * (found - steps).abs() <= steps }
+}
+
 test "a broad peak, where two doses are almost equally steep, is still located" {
   (micromoles, seed) = each((2881, 1), (2930, 30), (2333, 0))
   sample = Sample { acid: :citric, millimoles: F64(micromoles) / 1000.0 }
