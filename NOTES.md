@@ -1,8 +1,6 @@
 # Notes
 
 ## Open questions
-- Should there be a least volume for a result? A jump within the first few doses can be 0.002 mL
-  out, so 0.00095 mmol of hydrochloric acid reads 21% low, with no warning.
 - Should a probe that stops responding end the test early? Today it gets the whole 100 mL poured.
 - Should each refill check the count? The motor is taken at its word, so steps that it lost without
   stalling would be reported as delivered. The pulls back to the full mark would show them.
@@ -17,6 +15,7 @@
 6. Doses shrink as the curve steepens, so a test is short and still doesn't overshoot.
 7. The plunger is never driven past either end of the syringe.
 8. The printed curve has every reading of my sample, in order, and each was taken in my sample.
+9. I never get a result under 0.1 mL.
 
 ## Other rules
 - A jump is clear if its dose raised the pH, was at most 0.05 mL, and has a dose that's under half as

@@ -12,3 +12,4 @@ pub type Fault =
   | off_scale
   | beaker_full
   | no_clear_jump
+  | too_little_sample

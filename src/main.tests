@@ -117,7 +117,7 @@ test "a frozen probe isn't reported as a sample that stayed acidic" with scenari
 }
 
 test "a report that can't be written exits with 3, whatever the outcome" with scenarios {
-  arguments = each("--millimoles 0.01", "--probe-slope 90")
+  arguments = each("--millimoles 0.02", "--probe-slope 90")
   with_tool(() => {
     process = start_command(arguments)
     process.close_output()

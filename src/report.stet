@@ -5,7 +5,7 @@ import ./electrode { Calibration, ideal_span }
 import ./fault { Fault }
 import ./hardware { Vessel, steps_per_ml }
 import ./plot
-import ./titration { Outcome, Record, Test, beaker_room, final_ph }
+import ./titration { Outcome, Record, Test, beaker_room, final_ph, min_end_point }
 import ./volume { volume_of }
 
 part report_spec
@@ -103,6 +103,9 @@ fn describe_fault(fault: Fault) -> Text {
     :beaker_full => "the probe still read below pH {final_ph.to_int(:down)} after {beaker_room / steps_per_ml} mL, "
       + "which fills the beaker: there's too much acid, or the probe has stopped responding"
     :no_clear_jump => "the curve has no clear jump"
+    :too_little_sample =>
+      "the end point is under {volume_of(min_end_point).text().without_trailing_zeros()} mL, "
+        + "which is too little to measure: use more sample"
   }
 }
 

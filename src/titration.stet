@@ -12,6 +12,9 @@ pub const final_ph: Ph = 11
 // The titrant that the beaker has room for, in steps.
 pub const beaker_room = 100 * steps_per_ml
 
+// An end point under 0.1 mL is too little to measure.
+pub const min_end_point = steps_per_ml / 10
+
 // What a test has done so far. It's kept after a fault, so that it can still be printed.
 pub data Record {
   calibration: Calibration? = none,
@@ -57,6 +60,13 @@ spec fn is_sized_by_slope(doses: [Dose]) -> Bool {
   every at, dose in doses {
     wanted = if at == 0 { 10 } else { curve.dose_after(doses[at - 1]) }
     dose.to.steps == min(dose.from.steps + wanted, 200_000)
+  }
+}
+
+// It's in the curve's clear jump, and is interpolated from the doses beside that one.
+spec fn is_end_point_of(doses: [Dose], steps: Int) -> Bool {
+  any at in 1..doses.size - 1 {
+    has_clear_jump_at(doses, at) and is_interpolated(steps, doses[at - 1], doses[at], doses[at + 1])
   }
 }
 
@@ -122,6 +132,9 @@ pub fn run() -> Test {
         and every at in 0..result.record.doses.size {
           not has_clear_jump_at(result.record.doses, at)
         })
+      or (fault is :too_little_sample
+        and has_reached_final_ph()
+        and any steps in 0..200 { is_end_point_of(result.record.doses, steps) })
   }
 
   // The beaker never overflows.
@@ -160,18 +173,14 @@ pub fn run() -> Test {
   }
 
   // That dose is a clear jump, and the result is interpolated from the doses beside it.
-  claim if result.outcome is :end_point(steps) {
-    doses = result.record.doses
-    any at in 1..doses.size - 1 {
-      has_clear_jump_at(doses, at)
-        and is_interpolated(steps, doses[at - 1], doses[at], doses[at + 1])
-    }
-  }
+  claim if result.outcome is :end_point(steps) { is_end_point_of(result.record.doses, steps) }
 
   var record = Record {}
   trace_curve(edit record) catch fault { return Test { record, outcome: :fault(fault) } }
   jump = curve.find_jump(record.doses) else return Test { record, outcome: :fault(:no_clear_jump) }
-  Test { record, outcome: :end_point(jump.steepest_point()) }
+  steps = jump.steepest_point()
+  if steps < min_end_point { return Test { record, outcome: :fault(:too_little_sample) } }
+  Test { record, outcome: :end_point(steps) }
 }
 
 fn trace_curve(edit record: Record) {

@@ -4,7 +4,7 @@ import ./hardware { Delay }
 
 const steps_per_micromole = 20  // At 0.1 mol/L.
 
-type Micromoles = Int where 10 <= it <= 3000
+type Micromoles = Int where 11 <= it <= 3000
 type Slack = Int where 0 <= it <= 200
 type Acidic = Int where 0 <= it < 11_000  // Thousandths of a pH.
 type Readings = List<Acidic> where it.size <= 12
@@ -57,6 +57,18 @@ test "however small the sample, a result is within 5% of the truth" {
   millimoles = F64(steps) / F64(kind.protons * 1000 * steps_per_micromole)
   test = run_on(Setup { sample: Sample { acid: kind.acid, millimoles } })
   if test.outcome is :end_point(found) { expect 20 * (found - steps).abs() <= steps }
+}
+
+test "0.01 mmol is too little of an acid with one proton, and enough of one with more" {
+  (kind, outcome) = each(
+    (Titratable.hydrochloric, Outcome.fault(:too_little_sample)),
+    (Titratable.lactic, Outcome.fault(:too_little_sample)),
+    (Titratable.acetic, Outcome.fault(:too_little_sample)),
+    (Titratable.tartaric, Outcome.end_point(397)),
+    (Titratable.citric, Outcome.end_point(601)),
+  )
+
+  expect run_on(Setup { sample: Sample { acid: kind.acid, millimoles: 0.01 } }).outcome == outcome
 }
 
 test "a broad peak, where two doses are almost equally steep, is still located" {
@@ -158,15 +170,26 @@ test "a sample that starts at pH 11 gets nothing" {
   expect test.outcome == :fault(:no_clear_jump) and test.record.burette == Burette.new()
 }
 
+// Each rise of 0.1 keeps the doses at 10 steps, so this ends at pH 4.9, after 190 steps.
+fn steady_climb() -> List<Ph> { List.filled_by(20, at => Ph.units(3000 + 100 * at)) }
+
+test "an end point of 200 steps is accepted, and one of 199 isn't" {
+  expect run_reading(steady_climb() + [6.9, 8.9, 9, 11]).outcome == :end_point(200)
+  expect run_reading(steady_climb() + [6.9, 8.899, 9, 11]).outcome == :fault(:too_little_sample)
+}
+
 test "however the readings jump about, all are kept, and a result is inside the curve" (
   readings: Readings,
 ) {
-  values = readings.map(units => Ph.units(units)) + [14]
+  values = each([], steady_climb()) + readings.map(units => Ph.units(units)) + [14]
   test = run_reading(values)
   record = test.record
   expect record.start?.ph == values[0] and record.doses.map(dose => dose.to.ph) == values[1..]
-  match test.outcome {
-    :end_point(steps) => expect 0 < steps < record.burette.delivered
-    :fault(fault) => expect fault == :no_clear_jump
+  if curve.find_jump(record.doses) is some(jump) {
+    steps = jump.steepest_point()
+    expect 0 < steps < record.burette.delivered
+    expect test.outcome == if steps < 200 { :fault(:too_little_sample) } else { :end_point(steps) }
+  } else {
+    expect test.outcome == :fault(:no_clear_jump)
   }
 }
