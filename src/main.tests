@@ -76,6 +76,7 @@ table Trouble | arguments: Str                                        | message:
   slope       | "--probe-slope 105.01 --probe-lag 0s --probe-noise 0" | "its slope is 105.1%, and must be 95% to 105%"
   strong      | "--millimoles 20"                                     | "the probe still read below pH 11 after 100 mL, which fills the beaker: there's too much acid, or the probe has stopped responding"
   trace       | "--acid hydrochloric --millimoles 0.00095"            | "the end point is under 0.1 mL, which is too little to measure: use more sample"
+  dead        | "--break freeze --break-at 3m"                        | "the probe has stopped responding: its pH moved by under 0.005 in 5 mL"
   weak        | "--acid boric"                                        | "the curve has no clear jump"
 }
 
