@@ -50,6 +50,16 @@ pub fn dose_after(recent: Dose) -> Size {
   max(steps, min_dose)
 }
 
+// The reading after the dose at this position is below pH 11, and is within 0.005 of the latest
+// earlier one that's at least 5 mL back.
+pub spec fn is_unresponsive_at(doses: [Dose], at: Int) -> Bool {
+  0 <= at < doses.size and doses[at].to.ph < 11 and any back in 0..=at {
+    doses[at].to.steps - doses[back].from.steps >= 10_000
+      and (every later in back + 1..=at { doses[at].to.steps - doses[later].from.steps < 10_000 })
+      and -5 < doses[at].to.ph.units - doses[back].from.ph.units < 5
+  }
+}
+
 pub spec fn is_at_least_as_steep(dose: Dose, other: Dose) -> Bool {
   height(dose) * width(other) >= height(other) * width(dose)
 }

@@ -2,6 +2,7 @@
 import ./burette { Burette, fills_completed, has_drive_failed, is_seated_at }
 import ./burette { is_slack_taken_up, may_turn_to, steps_in_syringe, steps_into_sample }
 import ./curve { Dose, Point, has_clear_jump_at, is_at_least_as_steep, is_interpolated }
+import ./curve { is_unresponsive_at }
 import ./electrode { Calibration, Ph, is_dipped_in }
 import ./fault { Fault }
 import ./hardware { Plunger, Probe, Valve, steps_per_ml }
@@ -135,6 +136,11 @@ pub fn run() -> Test {
       or (fault is :too_little_sample
         and has_reached_final_ph()
         and any steps in 0..200 { is_end_point_of(result.record.doses, steps) })
+  }
+
+  // The curve never goes on past a reading that shows that the probe has stopped responding.
+  claim every at in 0..result.record.doses.size - 1 {
+    not is_unresponsive_at(result.record.doses, at)
   }
 
   // The beaker never overflows.

@@ -11,6 +11,9 @@ type Readings = List<Acidic> where it.size <= 12
 type Fills = Int where 1 <= it <= 18
 type Nearby = Int where -20 <= it <= 20  // Steps.
 type Seconds = Int where 0 <= it <= 700
+type Excess = Int where 11 <= it <= 500  // More millimoles than the beaker has room to neutralize.
+type Lag = Int where 0 <= it <= 8000     // Milliseconds.
+type Noise = Int where 0 <= it <= 120    // Microvolts.
 
 // How many molecules of titrant it takes to neutralize one of the acid.
 table Titratable | acid: Acid    | protons: Int {
@@ -126,6 +129,29 @@ test "a breakdown partway through gives its fault, and keeps the curve so far" {
 test "no breakdown, at any time, gives a wrong result" (breakdown: Breakdown, seconds: Seconds) {
   test = run_on(Setup { breakdown, breaks_at: 1s * seconds })
   if test.outcome is :end_point(_) { expect_end_point(test, 1250 * steps_per_micromole) }
+}
+
+test "a probe that freezes gets under 6 mL after its pH last moved" (
+  acid: Acid,
+  micromoles: Micromoles,
+  seconds: Seconds,
+) {
+  sample = Sample { acid, millimoles: F64(micromoles) / 1000.0 }
+  record = run_on(Setup { sample, breakdown: :freeze, breaks_at: 1s * seconds }).record
+  moved = record.doses.last_where(dose => (dose.to.ph - dose.from.ph).units.abs() > 1)
+  expect record.burette.delivered - (moved?.to.steps else 0) < 6 * steps_per_ml
+}
+
+test "a working probe is never called dead, however much acid there is" (
+  acid: Acid,
+  millimoles: Excess,
+  lag: Lag,
+  noise: Noise,
+  seed: u8,
+) {
+  sample = Sample { acid, millimoles: F64(millimoles) }
+  setup = Setup { sample, probe_lag: 1ms * lag, probe_noise: F64(noise) / 1000.0, seed }
+  expect run_on(setup).outcome is :fault(:beaker_full | :off_scale | :never_settled(_))
 }
 
 test "too much acid fills the beaker exactly, and gives no result" {
