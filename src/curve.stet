@@ -12,6 +12,11 @@ const target_rise: Ph = 0.1
 // A dose of more than 0.05 mL doesn't locate a jump well enough to report.
 const max_end_dose = 100
 
+// A working probe's pH moves by at least this much in 5 mL. Even in the most acid that a sample can
+// hold, the titrant moves it by about three times that.
+pub const min_response: Ph = 0.005
+pub const response_steps = 10_000
+
 // The sample's pH once this many steps had gone into it.
 pub data Point { steps: Size, ph: Ph }
 
@@ -50,14 +55,23 @@ pub fn dose_after(recent: Dose) -> Size {
   max(steps, min_dose)
 }
 
-// The reading after the dose at this position is below pH 11, and is within 0.005 of the latest
-// earlier one that's at least 5 mL back.
+// The reading after the dose at this position is within 0.005 pH of the latest earlier one that's
+// at least 5 mL back.
 pub spec fn is_unresponsive_at(doses: [Dose], at: Int) -> Bool {
-  0 <= at < doses.size and doses[at].to.ph < 11 and any back in 0..=at {
+  0 <= at < doses.size and any back in 0..=at {
     doses[at].to.steps - doses[back].from.steps >= 10_000
       and (every later in back + 1..=at { doses[at].to.steps - doses[later].from.steps < 10_000 })
       and -5 < doses[at].to.ph.units - doses[back].from.ph.units < 5
   }
+}
+
+pub fn has_stopped_responding(doses: [Dose]) -> Bool {
+  claim result == is_unresponsive_at(doses, doses.size - 1)
+
+  latest = doses.last()?.to else return false
+  back = doses.find_last_where(dose => latest.steps - dose.from.steps >= response_steps)
+    else return false
+  (latest.ph - doses[back].from.ph).units.abs() < min_response.units
 }
 
 pub spec fn is_at_least_as_steep(dose: Dose, other: Dose) -> Bool {

@@ -62,3 +62,18 @@ test "a jump inside a dose of more than 0.05 mL isn't located" {
   expect end_point([(1000, 10), (100, 5000), (1000, 10)]) == 1050
   expect end_point([(1000, 10), (101, 5000), (1000, 10)]) is none
 }
+
+test "a probe has stopped responding if it moves by under 0.005 in 5 mL, either way" {
+  rise = each(-6..=6)
+  expect has_stopped_responding(doses_of([(4000, 0), (6000, rise)])) == (-4 <= rise <= 4)
+}
+
+test "less than 5 mL says nothing about the probe" {
+  expect not has_stopped_responding([])
+  expect not has_stopped_responding(doses_of([(4000, 0), (5999, 0)]))
+}
+
+test "only the latest reading that's 5 mL back is compared" {
+  expect has_stopped_responding(doses_of([(10, 500), (5000, 300), (5000, -300)]))
+  expect not has_stopped_responding(doses_of([(10, 500), (10_000, -500)]))
+}

@@ -10,6 +10,7 @@ pub type Fault =
   | bad_slope(span: Int)     // The microvolts between the two buffers.
   | bad_offset(offset: Int)  // The microvolts at pH 7.
   | off_scale
+  | stopped_responding
   | beaker_full
   | no_clear_jump
   | too_little_sample

@@ -113,7 +113,8 @@ test "a frozen probe isn't reported as a sample that stayed acidic" with scenari
   with_tool(() => {
     run = run_command("--break freeze --break-at 3m")
     expect run.exit_code == 1 and not run.stdout.contains("the sample was still below")
-    expect run.stdout.ends_with("or the probe has stopped responding\nNo result.\n")
+    expect run.stdout.contains("Delivered:  8.0255 mL")
+    expect run.stdout.contains("Fault:      the probe has stopped responding: ")
   })
 }
 

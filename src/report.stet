@@ -1,6 +1,6 @@
 // Words a test's record for the person who ran it.
 import ./burette { Burette, max_slack }
-import ./curve { Dose, Point }
+import ./curve { Dose, Point, min_response, response_steps }
 import ./electrode { Calibration, ideal_span }
 import ./fault { Fault }
 import ./hardware { Vessel, steps_per_ml }
@@ -100,6 +100,8 @@ fn describe_fault(fault: Fault) -> Text {
       "the probe failed calibration: its slope is {slope_percent(span)}%, and must be 95% to 105%"
     :bad_offset(offset) => "the probe failed calibration: its offset is {offset_millivolts(offset)} mV, and must be within 30 mV"
     :off_scale => "the probe's reading is outside pH 0 to 14"
+    :stopped_responding => "the probe has stopped responding: "
+      + "its pH moved by under {min_response} in {response_steps / steps_per_ml} mL"
     :beaker_full => "the probe still read below pH {final_ph.to_int(:down)} after {beaker_room / steps_per_ml} mL, "
       + "which fills the beaker: there's too much acid, or the probe has stopped responding"
     :no_clear_jump => "the curve has no clear jump"

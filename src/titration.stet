@@ -44,11 +44,18 @@ spec fn has_reached_final_ph() -> Bool {
   last measure returned latest and latest.ph >= 11 and latest.steps == steps_into_sample()
 }
 
-// A driver failed with this fault, or else the beaker is full and the sample is still below pH 11.
-spec fn has_met(fault: Fault) -> Bool {
+// The curve's last reading is below pH 11, and shows that the probe has stopped responding.
+spec fn ends_unresponsive(doses: [Dose]) -> Bool {
+  is_unresponsive_at(doses, doses.size - 1) and doses[doses.size - 1].to.ph < 11
+}
+
+// A driver failed with this fault, or the probe has stopped responding, or else the beaker is full
+// and the sample is still below pH 11.
+spec fn has_met(fault: Fault, doses: [Dose]) -> Bool {
   (electrode.calibrate failed fault)
     or (measure failed fault)
     or (Burette.dispense failed fault)
+    or (fault is :stopped_responding and ends_unresponsive(doses))
     or (fault is :beaker_full
       and last measure returned latest
       and latest.ph < 11
@@ -127,7 +134,7 @@ pub fn run() -> Test {
   // It carries on to pH 11, and gives up only for a fault that really happened.
   claim if result.outcome is :end_point(_) { has_reached_final_ph() }
   claim if result.outcome is :fault(fault) {
-    has_met(fault)
+    has_met(fault, result.record.doses)
       or (fault is :no_clear_jump
         and has_reached_final_ph()
         and every at in 0..result.record.doses.size {
@@ -141,6 +148,12 @@ pub fn run() -> Test {
   // The curve never goes on past a reading that shows that the probe has stopped responding.
   claim every at in 0..result.record.doses.size - 1 {
     not is_unresponsive_at(result.record.doses, at)
+  }
+
+  // That's then the fault, even if the beaker is full, and nothing more is poured.
+  claim if ends_unresponsive(result.record.doses) {
+    result.outcome == :fault(:stopped_responding)
+      and result.record.doses[result.record.doses.size - 1].to.steps == steps_into_sample()
   }
 
   // The beaker never overflows.
@@ -193,7 +206,13 @@ fn trace_curve(edit record: Record) {
   proved require record == Record {}
   claim record.readings() == readings_taken() and record.is_unbroken()
   claim is_sized_by_slope(record.doses)
-  claim if fails fault { has_met(fault) } else { has_reached_final_ph() }
+  claim if fails fault { has_met(fault, record.doses) } else { has_reached_final_ph() }
+  claim every at in 0..record.doses.size - 1 { not is_unresponsive_at(record.doses, at) }
+  claim if ends_unresponsive(record.doses) {
+    fails Fault.stopped_responding
+      and record.doses[record.doses.size - 1].to.steps == steps_into_sample()
+  }
+
   claim every Burette.dispense(_, _) failed fault { fails fault }
   claim every electrode.calibrate() failed fault { fails fault }
   claim every measure(_, _) failed fault { fails fault }
@@ -219,9 +238,11 @@ fn trace_curve(edit record: Record) {
     invariant last measure returned latest
     invariant electrode.read_settled never failed
     invariant is_sized_by_slope(record.doses)
+    invariant every at in 0..record.doses.size - 1 { not is_unresponsive_at(record.doses, at) }
     invariant wanted
       == if record.doses.last() is some(recent) { curve.dose_after(recent) } else { 10 }
 
+    if curve.has_stopped_responding(record.doses) { fail Fault.stopped_responding }
     room = beaker_room - record.burette.delivered
     if room <= 0 { fail Fault.beaker_full }
     record.burette.dispense(min(wanted, room))

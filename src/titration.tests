@@ -119,7 +119,7 @@ test "a breakdown partway through gives its fault, and keeps the curve so far" {
     (Breakdown.motor, Fault.motor_stalled),
     (Breakdown.drift, Fault.never_settled(:sample)),
     (Breakdown.cable, Fault.off_scale),
-    (Breakdown.freeze, Fault.beaker_full),
+    (Breakdown.freeze, Fault.stopped_responding),
   )
 
   test = run_on(Setup { breakdown, breaks_at: 3m })
@@ -152,6 +152,13 @@ test "a working probe is never called dead, however much acid there is" (
   sample = Sample { acid, millimoles: F64(millimoles) }
   setup = Setup { sample, probe_lag: 1ms * lag, probe_noise: F64(noise) / 1000.0, seed }
   expect run_on(setup).outcome is :fault(:beaker_full | :off_scale | :never_settled(_))
+}
+
+test "the flattest curves that have been found don't pass for a dead probe" {
+  (lag, noise, seed) = each((8075ms, 0.126, 2456), (8085ms, 0.117, 1018), (8235ms, 0.118, 3459))
+  sample = Sample { acid: :tartaric, millimoles: 500.0 }
+  setup = Setup { sample, probe_slope: 95.5, probe_lag: lag, probe_noise: noise, seed }
+  expect run_on(setup).outcome == :fault(:beaker_full)
 }
 
 test "too much acid fills the beaker exactly, and gives no result" {
@@ -194,6 +201,19 @@ test "dosing stops at pH 11 exactly, and not before" {
 test "a sample that starts at pH 11 gets nothing" {
   test = run_reading([11])
   expect test.outcome == :fault(:no_clear_jump) and test.record.burette == Burette.new()
+}
+
+test "a dead probe is named before a full beaker" {
+  // The reading at 100 mL falls back to the one at 94.275 mL.
+  rising = List.filled_by(107, at => Ph.units(3000 + 5 * at))
+  test = run_reading(rising + [rising[101]])
+  expect test.record.burette.delivered == 200_000 and test.outcome == :fault(:stopped_responding)
+}
+
+test "a reading of pH 11 isn't checked for a dead probe" {
+  // The thirteenth reading is the first that has one 5 mL back.
+  expect run_reading(List.filled(12, Ph.units(10_999)) + [11]).outcome == :fault(:no_clear_jump)
+  expect run_reading(List.filled(13, Ph.units(10_999))).outcome == :fault(:stopped_responding)
 }
 
 // Each rise of 0.1 keeps the doses at 10 steps, so this ends at pH 4.9, after 190 steps.
