@@ -9,10 +9,12 @@ const step_time = 1ms
 const valve_turn_time = 600ms
 const valve_sensor_lag = 50ms  // How long the sensor still shows the outlet that the valve left.
 const drift_per_second = 2.0   // Millivolts, once the probe has begun to drift.
+const steps_in_slip = 100
 
 pub type Breakdown =
   | valve   // jams between its outlets
   | motor   // stalls
+  | slip    // the motor loses 100 steps into the sample
   | drift   // the probe's reading keeps sliding
   | freeze  // the probe stops responding
   | cable   // the probe comes unplugged
@@ -36,6 +38,7 @@ pub type Bench {
   setup: Setup,
   pub readonly elapsed: Duration = 0s,
   pub readonly steps_in_sample: Size = 0,
+  pub readonly steps_lost: Size = 0,  // Pushes that slipped.
   plunger: Int where 0 <= it <= stroke = stroke,  // Steps from the full mark.
   gap: Size = 0,  // How many pushes it would take for the gears to reach the plunger.
   outlet: Outlet = :sample,  // Where the valve is, or where it's going.
@@ -68,7 +71,9 @@ fn Bench.run_motor(edit self) -> Bool {
 pub Bench is Plunger {
   fn push(edit self) -> Plunger.push {
     if not @run_motor() { return :stalled }
-    if @gap > 0 {
+    if @has_broken(:slip) and @outlet == :sample and @steps_lost < steps_in_slip {
+      @steps_lost += 1
+    } else if @gap > 0 {
       @gap -= 1
     } else {
       if @plunger == stroke { panic("the plunger was driven into the end of the syringe") }

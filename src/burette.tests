@@ -94,3 +94,12 @@ test "the valve gets 3 s to turn" {
 
   expect bench.elapsed == if looks == 150 { 2980ms } else { 3s }
 }
+
+test "a slip loses the next 100 pushes into the sample, and no others" {
+  // The first fill takes 11.275 s, and each step takes 1 ms, whether or not it slips.
+  (breaks_at, lost) = each((0s, 100), (11_376ms, 100), (11_746ms, 30), (11_776ms, 0))
+  var bench = Bench.new(Setup { breakdown: :slip, breaks_at }), burette = Burette.new()
+  with Plunger, Valve, Delay = edit bench { burette.dispense(500) }
+  expect bench.steps_in_sample == 500 - lost and bench.steps_lost == lost
+  expect burette.slack_taken_up == 37 and bench.elapsed == 11_775ms
+}

@@ -64,6 +64,8 @@ test "a failed calibration prints no curve and no result" with scenarios {
 table Trouble | arguments: Str                                        | message: Str {
   valve       | "--break valve --break-at 3m"                         | "the valve stuck while turning to the bottle"
   motor       | "--break motor --break-at 3m"                         | "the syringe's motor stalled"
+  slip        | "--break slip --break-at 2m"                          | "the motor has lost steps: the count is out by 100 steps"
+  last_slip   | "--break slip --break-at 330s"                        | "the motor has lost steps: the count is out by 100 steps"
   drift       | "--break drift --break-at 3m"                         | "the probe never settled in the sample"
   cable       | "--break cable --break-at 3m"                         | "the probe's reading is outside pH 0 to 14"
   slack       | "--slack 201"                                         | "the gears have more than 200 steps of slack"
@@ -91,7 +93,7 @@ test "each fault is named, and leaves no end point" with scenarios {
 
 table part_behind(breakdown: Breakdown) -> Str {
   :valve                      => "valve"
-  :motor                      => "motor"
+  :motor or :slip             => "motor"
   :drift or :freeze or :cable => "probe"
 }
 
