@@ -51,6 +51,13 @@ spec fn switch_shows(is_full: Bool) -> Bool {
     and after Plunger.pull() returned _ { Plunger.is_full called }
 }
 
+// The plunger is at the full mark, and has been pulled as often as pushed since each time that it
+// was drawn there. So steps that one syringe lost can't be made up for by another.
+pub spec fn is_every_syringe_confirmed() -> Bool {
+  switch_shows(is_full: true)
+    and after draw_until_full() returned _ { Plunger.pull.calls.size == Plunger.push.calls.size }
+}
+
 spec fn has_stalled() -> Bool {
   Plunger.push returned :stalled or Plunger.pull returned :stalled
 }

@@ -1,6 +1,7 @@
 // Runs one test from start to finish: calibrate, dose until the sample is alkaline, find the jump.
 import ./burette { Burette, fills_completed, has_drive_failed, is_seated_at }
 import ./burette { is_slack_taken_up, may_turn_to, steps_in_syringe, steps_into_sample }
+import ./burette { is_every_syringe_confirmed }
 import ./curve { Dose, Point, has_clear_jump_at, is_at_least_as_steep, is_interpolated }
 import ./curve { is_unresponsive_at }
 import ./electrode { Calibration, Ph, is_dipped_in }
@@ -116,6 +117,9 @@ pub fn run() -> Test {
   claim if result.outcome is :end_point(_) {
     result.record.burette.pushes_counted() == Plunger.push.calls.size
   }
+
+  // There's no result unless the plunger's return has confirmed the count of every syringe.
+  claim if result.outcome is :end_point(_) { is_every_syringe_confirmed() }
 
   // The curve has every reading, in order, and nothing else, even after a fault.
   claim result.record.readings() == readings_taken() and result.record.is_unbroken()

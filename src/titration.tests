@@ -24,11 +24,13 @@ table Titratable | acid: Acid    | protons: Int {
   citric         | :citric       | 3
 }
 
-// Runs a test, and checks its count against what really reached the beaker.
+// Runs a test, and checks its count against what really reached the beaker. The count includes any
+// steps that slipped, so there mustn't be a result then.
 fn run_on(setup: Setup) -> Test {
   var bench = Bench.new(setup)
   test = with Plunger, Valve, Probe, Delay = edit bench { run() }
-  expect test.record.burette.delivered == bench.steps_in_sample
+  expect test.record.burette.delivered == bench.steps_in_sample + bench.steps_lost
+  if test.outcome is :end_point(_) { expect bench.steps_lost == 0 }
   test
 }
 
@@ -129,6 +131,17 @@ test "a breakdown partway through gives its fault, and keeps the curve so far" {
 test "no breakdown, at any time, gives a wrong result" (breakdown: Breakdown, seconds: Seconds) {
   test = run_on(Setup { breakdown, breaks_at: 1s * seconds })
   if test.outcome is :end_point(_) { expect_end_point(test, 1250 * steps_per_micromole) }
+}
+
+test "whichever syringe loses steps, there's no result" (
+  kind: Titratable,
+  micromoles: Micromoles,
+  slack: Slack,
+  seconds: Seconds,
+) {
+  sample = Sample { acid: kind.acid, millimoles: F64(micromoles) / 1000.0 }
+  test = run_on(Setup { sample, slack, breakdown: :slip, breaks_at: 1s * seconds })
+  if test.outcome is :end_point(_) { expect test == run_on(Setup { sample, slack }) }
 }
 
 test "a probe that freezes gets under 6 mL after its pH last moved" (
