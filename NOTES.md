@@ -1,8 +1,7 @@
 # Notes
 
 ## Open questions
-- Should each refill check the count? The motor is taken at its word, so steps that it lost without
-  stalling would be reported as delivered. The pulls back to the full mark would show them.
+None.
 
 ## Rules that must always hold
 1. The reported volume counts exactly the steps that pushed liquid into my sample, and no slack or
@@ -16,6 +15,8 @@
 8. The printed curve has every reading of my sample, in order, and each was taken in my sample.
 9. I never get a result under 0.1 mL.
 10. A probe that's working is never called dead, however much acid there is.
+11. I never get a result unless the plunger's return has confirmed the count of every syringe that
+    went into my sample.
 
 ## Other rules
 - A jump is clear if its dose raised the pH, was at most 0.05 mL, and has a dose that's under half as
@@ -28,6 +29,7 @@
 - The last dose is cut short to fit the beaker's 100 mL. A reading that's still below pH 11 then is a
   fault, even if the jump has passed. It names both causes: too much acid, or a probe that's stuck.
 - A probe that has stopped responding is the fault even if that reading also finds the beaker full.
+- A sample that starts at pH 11 gets no fill, so it has no last check.
 - Gears with more than 200 steps of slack are a fault. So is a valve that takes 3 s to turn, a plunger
   that isn't full after two strokes' worth of pulling, and a sample that reads outside pH 0 to 14.
 - The valve is looked at every 20 ms, so the last look that can find it in place is at 2.98 s.

@@ -15,6 +15,7 @@ pub type Burette {
   pub readonly fills: Size = 0,
   pub readonly slack_taken_up: Size = 0,  // Steps that moved no liquid, over all the fills.
   steps_left: Int where 0 <= it < stroke = 0,
+  latest_slack: Size = 0,  // What the latest fill measured.
 }
 
 pub fn Burette.new() -> Burette { Burette {} }
@@ -168,13 +169,28 @@ fn Burette.refill(edit self) {
     @slack_taken_up == old @slack_taken_up + Plunger.push.calls.size - 1
   }
 
-  turn_valve(:bottle)
-  draw_until_full()
+  @return_to_full()
   slack = take_up_slack()
   turn_valve(:sample)
   @fills += 1
   @slack_taken_up += slack
+  @latest_slack = slack
   @steps_left = stroke - 1  // Leaving the full mark sent one step back to the bottle.
+}
+
+// Checks the count of the syringe that no refill will follow. It leaves the valve open to the
+// bottle, so it has to come after the last dose.
+pub fn Burette.check_last_syringe(self) {
+  if @fills > 0 { @return_to_full() }
+}
+
+// Draws the plunger back to the full mark. The motor can lose steps without stalling, so this fails
+// unless the way back is as long as the count says. Before the first fill, there's no count.
+fn Burette.return_to_full(self) {
+  turn_valve(:bottle)
+  moved = draw_until_full() - @latest_slack
+  counted = stroke - @steps_left
+  if @fills > 0 and moved != counted { fail Fault.lost_steps((moved - counted).abs()) }
 }
 
 fn turn_valve(to: Outlet) {
@@ -195,7 +211,8 @@ fn turn_valve(to: Outlet) {
   fail Fault.valve_stuck(to)
 }
 
-fn draw_until_full() {
+// Returns how many pulls it took.
+fn draw_until_full() -> Size {
   // It gives up after two strokes' worth of pulling, and only if the plunger still isn't full.
   claim Plunger.pull.calls.size <= 20_000
   claim succeeds or fails Fault.motor_stalled or fails Fault.never_full
@@ -212,6 +229,8 @@ fn draw_until_full() {
     if Plunger.pull() is :stalled { fail Fault.motor_stalled }
     pulls += 1
   }
+
+  pulls
 }
 
 // Pushes until the plunger leaves the full mark, and returns how many steps moved nothing. The

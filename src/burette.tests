@@ -103,3 +103,41 @@ test "a slip loses the next 100 pushes into the sample, and no others" {
   expect bench.steps_in_sample == 500 - lost and bench.steps_lost == lost
   expect burette.slack_taken_up == 37 and bench.elapsed == 11_775ms
 }
+
+test "a count that's one step out, either way, fails a refill and the last check" {
+  is_push_lost = each(true, false)
+  is_last = each(true, false)
+  var bench = Bench.new(Setup { slack: each(0, 37, 200) }), burette = Burette.new()
+  with Plunger, Valve, Delay = edit bench {
+    burette.dispense(9998)
+    if is_push_lost {
+      Plunger.push.answer_next(:stepped)
+    } else {
+      Plunger.pull.answer_next(:stepped)
+    }
+
+    burette.dispense(1)
+    pushes = Plunger.push.calls.size
+    if is_last {
+      expect burette.check_last_syringe() fails :lost_steps(1)
+    } else {
+      expect burette.dispense(1) fails :lost_steps(1)
+    }
+
+    expect Plunger.is_full() and Plunger.push.calls.size == pushes
+  }
+
+  expect burette.fills == 1 and burette.delivered == 9999
+}
+
+test "a sound motor passes the last check, and stops at the full mark" (slack: Slack) {
+  steps = each(1, 9998, 9999, 10_000)
+  var bench = Bench.new(Setup { slack }), burette = Burette.new()
+  with Plunger, Valve, Delay = edit bench {
+    burette.dispense(steps)
+    expect burette.check_last_syringe() succeeds
+    expect Plunger.is_full() and Valve.seated() == :bottle
+  }
+
+  expect bench.steps_in_sample == steps
+}

@@ -4,6 +4,7 @@ import ./hardware { Outlet, Vessel }
 pub type Fault =
   | valve_stuck(Outlet)
   | motor_stalled
+  | lost_steps(out_by: Size)
   | never_full
   | too_much_slack
   | never_settled(Vessel)

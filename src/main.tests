@@ -17,7 +17,7 @@ test "a good test ends with its totals and the end point" with scenarios {
     expect run.stdout.ends_with("""
       Delivered:  13.1655 mL (26331 steps)
       Fills:      3, with 111 steps of slack taken up
-      Time:       12 min 18 s
+      Time:       12 min 25 s
       Faults:     none
       End point:  12.4995 mL (24999 steps)
 
@@ -89,6 +89,94 @@ test "each fault is named, and leaves no end point" with scenarios {
     expect run.exit_code == 1 and not run.stdout.contains("End point")
     expect run.stdout.ends_with("{trouble.message}\nNo result.\n")
   })
+}
+
+// Checks how the report ends, for a probe with no noise.
+fn expect_ending(arguments: Str, exit_code: Int, ending: Str) {
+  with_tool(() => {
+    run = run_command("--probe-noise 0 {arguments}")
+    expect run.exit_code == exit_code and run.stdout.ends_with("\n\n{ending}\n")
+  })
+}
+
+test "a trace sample is refused, after its syringe has been checked" with scenarios {
+  expect_ending("--acid hydrochloric --millimoles 0.00095", exit_code: 1, """
+    Delivered:  0.5230 mL (1046 steps)
+    Fills:      1, with 37 steps of slack taken up
+    Time:       4 min 41 s
+    Fault:      the end point is under 0.1 mL, which is too little to measure: use more sample
+    No result.
+    """)
+}
+
+test "an end point of just 0.1 mL is reported" with scenarios {
+  expect_ending("--acid acetic --millimoles 0.0099", exit_code: 0, """
+    Delivered:  0.6955 mL (1391 steps)
+    Fills:      1, with 37 steps of slack taken up
+    Time:       6 min 47 s
+    Faults:     none
+    End point:  0.1000 mL (200 steps)
+    """)
+}
+
+test "a dead probe ends the test, with no last check" with scenarios {
+  expect_ending("--break freeze --break-at 3m", exit_code: 1, """
+    Delivered:  8.0255 mL (16051 steps)
+    Fills:      2, with 74 steps of slack taken up
+    Time:       3 min 44 s
+    Fault:      the probe has stopped responding: its pH moved by under 0.005 in 5 mL
+    No result.
+    """)
+}
+
+test "the most acid fills the beaker, with no last check" with scenarios {
+  expect_ending("--acid tartaric --millimoles 500", exit_code: 1, """
+    Delivered:  100.0000 mL (200000 steps)
+    Fills:      21, with 777 steps of slack taken up
+    Time:       16 min 55 s
+    Fault:      the probe still read below pH 11 after 100 mL, which fills the beaker: there's too much acid, or the probe has stopped responding
+    No result.
+    """)
+}
+
+test "the last check takes time, but isn't a fill and adds no slack" with scenarios {
+  expect_ending("", exit_code: 0, """
+    Delivered:  13.1685 mL (26337 steps)
+    Fills:      3, with 111 steps of slack taken up
+    Time:       12 min 25 s
+    Faults:     none
+    End point:  12.4995 mL (24999 steps)
+    """)
+}
+
+test "lost steps interrupt the next fill, and stay in the total" with scenarios {
+  expect_ending("--break slip --break-at 2m", exit_code: 1, """
+    Delivered:  4.9995 mL (9999 steps)
+    Fills:      1, with 37 steps of slack taken up
+    Time:       3 min 55 s
+    Fault:      the motor has lost steps: the count is out by 100 steps
+    No result.
+    """)
+}
+
+test "the last check finds steps that the last syringe lost" with scenarios {
+  expect_ending("--break slip --break-at 330s", exit_code: 1, """
+    Delivered:  13.2185 mL (26437 steps)
+    Fills:      3, with 111 steps of slack taken up
+    Time:       12 min 25 s
+    Fault:      the motor has lost steps: the count is out by 100 steps
+    No result.
+    """)
+}
+
+test "a valve that jams in the last check voids the result" with scenarios {
+  expect_ending("--break valve --break-at 10m", exit_code: 1, """
+    Delivered:  13.1685 mL (26337 steps)
+    Fills:      3, with 111 steps of slack taken up
+    Time:       12 min 21 s
+    Fault:      the valve stuck while turning to the bottle
+    No result.
+    """)
 }
 
 table part_behind(breakdown: Breakdown) -> Str {

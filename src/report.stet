@@ -93,6 +93,7 @@ fn describe_fault(fault: Fault) -> Text {
   match fault {
     :valve_stuck(outlet) => "the valve stuck while turning to the {outlet.name}"
     :motor_stalled => "the syringe's motor stalled"
+    :lost_steps(out_by) => "the motor has lost steps: the count is out by {count_steps(out_by)}"
     :never_full => "the plunger never reached the full mark"
     :too_much_slack => "the gears have more than {max_slack} steps of slack"
     :never_settled(vessel) => "the probe never settled in {describe_vessel(vessel)}"
@@ -110,6 +111,8 @@ fn describe_fault(fault: Fault) -> Text {
         + "which is too little to measure: use more sample"
   }
 }
+
+expect describe_fault(:lost_steps(1)) == "the motor has lost steps: the count is out by 1 step"
 
 table describe_vessel(vessel: Vessel) -> Str {
   :buffer_4  => "the pH 4 buffer"

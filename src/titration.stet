@@ -90,8 +90,12 @@ pub fn run() -> Test {
   claim before Plunger.pull() { is_seated_at(:bottle) }
   claim before Valve.turn(to) { may_turn_to(to) }
 
-  // Every step is either a refill's, which can't reach the sample, or one that's sure to.
-  claim never uses Plunger except [Burette.refill, burette.push_into_sample]
+  // A step of a refill or of the last check can't reach the sample, and any other is sure to.
+  claim never uses Plunger except [
+    Burette.refill,
+    Burette.check_last_syringe,
+    burette.push_into_sample,
+  ]
   claim before burette.push_into_sample() { is_seated_at(:sample) and is_slack_taken_up() }
 
   // The plunger is never driven past the end of the syringe, where a step would move no liquid. A
@@ -100,7 +104,7 @@ pub fn run() -> Test {
   claim before Burette.refill(_) { steps_in_syringe() == 0 }
 
   // A fill or a step that fails ends the test with its fault, and nothing moves after that.
-  claim never uses Valve except [Burette.refill]
+  claim never uses Valve except [Burette.refill, Burette.check_last_syringe]
   claim before Burette.refill(_) { not has_drive_failed() }
   claim before burette.push_into_sample() { not has_drive_failed() }
   claim every Burette.dispense(_, _) failed fault { result.outcome == :fault(fault) }
@@ -256,6 +260,8 @@ fn trace_curve(edit record: Record) {
     latest = dose.to
     wanted = curve.dose_after(dose)
   }
+
+  record.burette.check_last_syringe()
 }
 
 fn measure(calibration: Calibration, steps: Size) -> Point {

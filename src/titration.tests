@@ -119,6 +119,7 @@ test "a breakdown partway through gives its fault, and keeps the curve so far" {
   (breakdown, fault) = each(
     (Breakdown.valve, Fault.valve_stuck(:bottle)),
     (Breakdown.motor, Fault.motor_stalled),
+    (Breakdown.slip, Fault.lost_steps(100)),
     (Breakdown.drift, Fault.never_settled(:sample)),
     (Breakdown.cable, Fault.off_scale),
     (Breakdown.freeze, Fault.stopped_responding),
@@ -142,6 +143,22 @@ test "whichever syringe loses steps, there's no result" (
   sample = Sample { acid: kind.acid, millimoles: F64(micromoles) / 1000.0 }
   test = run_on(Setup { sample, slack, breakdown: :slip, breaks_at: 1s * seconds })
   if test.outcome is :end_point(_) { expect test == run_on(Setup { sample, slack }) }
+}
+
+test "the last syringe is checked before the curve is judged" {
+  (sample, fault) = each(
+    (Sample { acid: :boric, millimoles: 0.2 }, Fault.no_clear_jump),
+    (Sample { acid: :hydrochloric, millimoles: 0.00095 }, Fault.too_little_sample),
+  )
+
+  expect run_on(Setup { sample }).outcome == :fault(fault)
+  expect run_on(Setup { sample, breakdown: :slip }).outcome == :fault(:lost_steps(100))
+}
+
+test "a motor that stalls in the last check voids the result" {
+  // The last reading ends at 738 s, and the check at 745 s.
+  test = run_on(Setup { breakdown: :motor, breaks_at: 742s })
+  expect test == Test { ..run_on(Setup {}), outcome: :fault(:motor_stalled) }
 }
 
 test "a probe that freezes gets under 6 mL after its pH last moved" (

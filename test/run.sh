@@ -24,6 +24,9 @@ expect 2 '--millimoles' --millimoles 501
 expect 0 'Fills:      20, with 4000 steps of slack' --millimoles 9.8 --slack 200
 expect 0 'End point:  97.9995 mL' --millimoles 9.8 --slack 200
 
+# The same test, with steps lost from its last syringe.
+expect 1 'the count is out by 100 steps' --millimoles 9.8 --slack 200 --break slip --break-at 25m
+
 # The far ends of the options' ranges.
 expect 1 'Delivered:  100.0000 mL (200000 steps)' --acid citric --millimoles 500
 expect 1 'outside pH 0 to 14' --acid hydrochloric --millimoles 500
