@@ -5,7 +5,8 @@ None.
 
 ## Rules that must always hold
 1. The reported volume counts exactly the steps that pushed liquid into my sample, and no slack or
-   refill.
+   refill. If the motor loses steps, the table and the total show them as they were counted, and
+   there's no result.
 2. The plunger never moves while the valve is turning.
 3. My sample is never sucked back into the syringe, and the beaker never overflows.
 4. A probe that fails calibration, or that never settles, gives me no result.

@@ -46,7 +46,7 @@ pub spec fn is_slack_taken_up() -> Bool {
 }
 
 // The switch gave this answer, and the plunger hasn't been driven since.
-spec fn switch_shows(is_full: Bool) -> Bool {
+pub spec fn switch_shows(is_full: Bool) -> Bool {
   (last Plunger.is_full returned is_full)
     and (after Plunger.push() returned _ { Plunger.is_full called })
     and after Plunger.pull() returned _ { Plunger.is_full called }
@@ -68,6 +68,7 @@ spec fn is_fill_sound() -> Bool {
   not has_stalled()
     and turn_valve never failed
     and draw_until_full never failed
+    and Burette.return_to_full never failed
     and take_up_slack never failed
 }
 
@@ -92,6 +93,24 @@ pub spec fn fills_completed() -> Int { Burette.refill.calls.count(call => call.r
 pub spec fn steps_in_syringe() -> Int { 9999 * fills_completed() - steps_into_sample() }
 
 pub spec fn Burette.pushes_counted(self) -> Int { @delivered + @slack_taken_up + @fills }
+
+// The latest fill's slack, its one step off the mark, and what has been poured since.
+spec fn Burette.pushes_since_full(self) -> Int { @latest_slack + 1 + (9999 - @steps_left) }
+
+// Each syringe before this one has been confirmed, and only this one's pushes are outstanding.
+pub spec fn Burette.is_confirmed_so_far(self) -> Bool {
+  (@fills > 0 or draw_until_full never called) and after draw_until_full() returned _ {
+    Plunger.push.calls.size == Plunger.pull.calls.size + @pushes_since_full()
+  }
+}
+
+// The pushes that were outstanding at the start, and those made since, are either pulled back or
+// still outstanding.
+spec fn Burette.carries_count_from(self, start: Burette) -> Bool {
+  start.fills == 0
+    or start.pushes_since_full() + Plunger.push.calls.size
+      == Plunger.pull.calls.size + @pushes_since_full()
+}
 
 // Either a refill has left everything ready to pour, or nothing has happened here but pouring.
 spec fn Burette.follows_on_from(self, start: Burette) -> Bool {
@@ -124,9 +143,12 @@ pub fn Burette.dispense(edit self, steps: Size) {
 
   // This carries a caller's knowledge of the syringe and the valve on to its next dose.
   claim if succeeds { @follows_on_from(old self) }
+  claim if succeeds { @is_confirmed_so_far() and @carries_count_from(old self) }
 
   for _ in 0..steps {
     invariant @follows_on_from(old self)
+    invariant @fills == old @fills + fills_completed()
+    invariant @is_confirmed_so_far() and @carries_count_from(old self)
     invariant @pushes_counted() == (old self).pushes_counted() + Plunger.push.calls.size
 
     if @steps_left == 0 { @refill() }
@@ -156,17 +178,21 @@ fn Burette.refill(edit self) {
   claim before Valve.turn(_) { is_fill_sound() }
   claim succeeds == is_fill_sound()
   claim if fails fault {
-    (turn_valve failed fault) or (draw_until_full failed fault) or take_up_slack failed fault
+    (turn_valve failed fault) or (Burette.return_to_full failed fault) or take_up_slack failed fault
   }
 
   claim (fails Fault.motor_stalled) == has_stalled()
 
   claim if succeeds { is_seated_at(:sample) and is_slack_taken_up() }
+  claim if succeeds { @is_confirmed_so_far() and @carries_count_from(old self) }
 
   // A fill and its slack count only once it's complete.
   claim if fails { self == old self }
   claim if succeeds {
     @slack_taken_up == old @slack_taken_up + Plunger.push.calls.size - 1
+      and @fills == old @fills + 1
+      and @steps_left == 9999
+      and @delivered == old @delivered
   }
 
   @return_to_full()
@@ -181,12 +207,44 @@ fn Burette.refill(edit self) {
 // Checks the count of the syringe that no refill will follow. It leaves the valve open to the
 // bottle, so it has to come after the last dose.
 pub fn Burette.check_last_syringe(self) {
+  // It only draws back, within a fill's limits, and stops at the first fault.
+  claim never uses Valve except [turn_valve]
+  claim never uses Plunger except [draw_until_full]
+  claim never uses Plunger.push
+  claim before Plunger.pull() { is_fill_sound() }
+  claim Burette.return_to_full.calls.size == if @fills > 0 { 1 } else { 0 }
+
+  // It fails only if that return does, and with that fault.
+  claim if fails fault { Burette.return_to_full failed fault }
+  claim every Burette.return_to_full(_) failed fault { fails fault }
+
+  // It passes only if every outstanding push has been pulled back.
+  claim if succeeds and @fills > 0 {
+    Plunger.pull.calls.size == @pushes_since_full()
+      and after draw_until_full() returned _ { Plunger.pull.calls.size == Plunger.push.calls.size }
+  }
+
   if @fills > 0 { @return_to_full() }
 }
 
 // Draws the plunger back to the full mark. The motor can lose steps without stalling, so this fails
 // unless the way back is as long as the count says. Before the first fill, there's no count.
 fn Burette.return_to_full(self) {
+  // It passes just when the plunger arrives, and the count is right or there's none.
+  claim succeeds
+    == ((draw_until_full returned _)
+      and (@fills == 0 or Plunger.pull.calls.size == @pushes_since_full()))
+  claim if fails Fault.lost_steps(out_by) {
+    out_by == (Plunger.pull.calls.size - @pushes_since_full()).abs() and out_by > 0
+  }
+
+  claim (fails Fault.motor_stalled) == has_stalled()
+  claim if fails fault {
+    (turn_valve failed fault)
+      or (draw_until_full failed fault)
+      or (fault is :lost_steps(_) and draw_until_full returned _)
+  }
+
   turn_valve(:bottle)
   moved = draw_until_full() - @latest_slack
   counted = stroke - @steps_left
@@ -221,6 +279,7 @@ fn draw_until_full() -> Size {
   }
 
   claim succeeds == (Plunger.is_full returned true)
+  claim if succeeds { result == Plunger.pull.calls.size }
   claim (fails Fault.motor_stalled) == has_stalled()
 
   var pulls = 0

@@ -1,7 +1,7 @@
 // Runs one test from start to finish: calibrate, dose until the sample is alkaline, find the jump.
 import ./burette { Burette, fills_completed, has_drive_failed, is_seated_at }
 import ./burette { is_slack_taken_up, may_turn_to, steps_in_syringe, steps_into_sample }
-import ./burette { is_every_syringe_confirmed }
+import ./burette { is_every_syringe_confirmed, switch_shows }
 import ./curve { Dose, Point, has_clear_jump_at, is_at_least_as_steep, is_interpolated }
 import ./curve { is_unresponsive_at }
 import ./electrode { Calibration, Ph, is_dipped_in }
@@ -56,6 +56,7 @@ spec fn has_met(fault: Fault, doses: [Dose]) -> Bool {
   (electrode.calibrate failed fault)
     or (measure failed fault)
     or (Burette.dispense failed fault)
+    or (Burette.check_last_syringe failed fault)
     or (fault is :stopped_responding and ends_unresponsive(doses))
     or (fault is :beaker_full
       and last measure returned latest
@@ -103,6 +104,9 @@ pub fn run() -> Test {
   claim before burette.push_into_sample() { steps_in_syringe() > 0 }
   claim before Burette.refill(_) { steps_in_syringe() == 0 }
 
+  // Nor is it pulled past the full mark.
+  claim before Plunger.pull() { switch_shows(is_full: false) }
+
   // A fill or a step that fails ends the test with its fault, and nothing moves after that.
   claim never uses Valve except [Burette.refill, Burette.check_last_syringe]
   claim before Burette.refill(_) { not has_drive_failed() }
@@ -124,6 +128,19 @@ pub fn run() -> Test {
 
   // There's no result unless the plunger's return has confirmed the count of every syringe.
   claim if result.outcome is :end_point(_) { is_every_syringe_confirmed() }
+
+  // Each return is compared with the pushes that were really made, so a sound motor isn't blamed.
+  claim before Burette.return_to_full(counted) { counted.is_confirmed_so_far() }
+
+  // The last check waits for pH 11, follows no fault, and its own fault comes before the curve's.
+  claim before Burette.check_last_syringe(_) { has_reached_final_ph() and not has_drive_failed() }
+  claim every Burette.check_last_syringe(_) failed fault { result.outcome == :fault(fault) }
+  claim before curve.find_jump(_) { Burette.check_last_syringe returned _ }
+
+  // Nothing moves after it.
+  claim Burette.check_last_syringe.calls.size <= 1
+  claim before Burette.refill(_) { Burette.check_last_syringe never called }
+  claim before burette.push_into_sample() { Burette.check_last_syringe never called }
 
   // The curve has every reading, in order, and nothing else, even after a fault.
   claim result.record.readings() == readings_taken() and result.record.is_unbroken()
@@ -205,6 +222,8 @@ pub fn run() -> Test {
   var record = Record {}
   trace_curve(edit record) catch fault { return Test { record, outcome: :fault(fault) } }
   jump = curve.find_jump(record.doses) else return Test { record, outcome: :fault(:no_clear_jump) }
+  prove record.doses.size > 0
+  prove is_every_syringe_confirmed()
   steps = jump.steepest_point()
   if steps < min_end_point { return Test { record, outcome: :fault(:too_little_sample) } }
   Test { record, outcome: :end_point(steps) }
@@ -221,9 +240,18 @@ fn trace_curve(edit record: Record) {
       and record.doses[record.doses.size - 1].to.steps == steps_into_sample()
   }
 
+  claim record.burette.delivered == steps_into_sample() <= 200_000
+  claim every dose in record.doses { measure returned dose.from and measure returned dose.to }
+  claim record.burette.fills == fills_completed()
+  claim if succeeds { record.burette.pushes_counted() == Plunger.push.calls.size }
+  claim if succeeds and record.doses.size > 0 { is_every_syringe_confirmed() }
+  claim Burette.check_last_syringe.calls.size <= 1
+
+  claim every Burette.check_last_syringe(_) failed fault { fails fault }
   claim every Burette.dispense(_, _) failed fault { fails fault }
   claim every electrode.calibrate() failed fault { fails fault }
   claim every measure(_, _) failed fault { fails fault }
+  claim every measure(_, _) returned point { 0 <= point.ph <= 14 }
   claim if succeeds {
     (Calibration.from_buffers returned _) and electrode.read_settled never failed
   }
@@ -239,6 +267,9 @@ fn trace_curve(edit record: Record) {
   var wanted = curve.min_dose  // Nothing is known of the slope yet.
   while latest.ph < final_ph {
     invariant record.burette.is_ready() and not has_drive_failed()
+    invariant record.burette.fills == fills_completed()
+    invariant record.burette.is_confirmed_so_far()
+    invariant record.burette.fills > 0 or record.doses.is_empty()
     invariant latest.steps == record.burette.delivered and wanted > 0
     invariant record.burette.delivered == steps_into_sample()
     invariant record.readings() == readings_taken() and record.is_unbroken()
@@ -262,10 +293,12 @@ fn trace_curve(edit record: Record) {
   }
 
   record.burette.check_last_syringe()
+  prove if record.burette.fills > 0 { switch_shows(is_full: true) }
+  prove if record.burette.fills > 0 { is_every_syringe_confirmed() }
 }
 
 fn measure(calibration: Calibration, steps: Size) -> Point {
-  claim if succeeds { result.steps == steps }
+  claim if succeeds { result.steps == steps and 0 <= result.ph <= 14 }
   claim if succeeds { Calibration.measure_sample(calibration) returned result.ph }
   claim electrode.read_settled.calls.size == 1  // No reading is thrown away for another.
   claim if succeeds { electrode.read_settled never failed }
