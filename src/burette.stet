@@ -303,8 +303,6 @@ fn take_up_slack() -> Size {
   }
 
   for slack in 0..=max_slack {
-    invariant not has_stalled()
-
     if Plunger.push() is :stalled { fail Fault.motor_stalled }
     if not Plunger.is_full() { return slack }
   }

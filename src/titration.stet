@@ -222,8 +222,11 @@ pub fn run() -> Test {
   var record = Record {}
   trace_curve(edit record) catch fault { return Test { record, outcome: :fault(fault) } }
   jump = curve.find_jump(record.doses) else return Test { record, outcome: :fault(:no_clear_jump) }
+
+  // Only a sample that got no dose skips the last check, and it has no jump.
   prove record.doses.size > 0
   prove is_every_syringe_confirmed()
+
   steps = jump.steepest_point()
   if steps < min_end_point { return Test { record, outcome: :fault(:too_little_sample) } }
   Test { record, outcome: :end_point(steps) }
