@@ -18,6 +18,9 @@ None.
 10. A probe that's working is never called dead, however much acid there is.
 11. I never get a result unless the plunger's return has confirmed the count of every syringe that
     went into my sample.
+12. I never get PASS unless every printed assay is within the limits, however good the mean.
+13. I never get an assay unless every portion that I listed has a result of its own.
+14. Every rule of a single test holds for each portion of a series, and between portions.
 
 ## Other rules
 - A jump is clear if its dose raised the pH, was at most 0.05 mL, and has a dose that's under half as
@@ -42,3 +45,12 @@ None.
 - The fills and their slack include the first fill, and leave out one that a fault interrupted.
 - The probe's slope and offset are printed rounded away from the ideal.
 - The same options always give the same report.
+- A weight, a factor, a blank or a limit is written in digits, with no sign or exponent. A trailing
+  zero counts as a decimal, so 80.120 mg is a wrong option.
+- Giving `--weights` twice is a wrong option, since keeping only the last list would drop portions.
+  Any other option that's repeated takes its last value.
+- The blank isn't rounded to a step. An end point that's exactly 0.1 mL beyond it is enough.
+- A portion whose end point is itself under 0.1 mL has a fault, so the series says that it has no
+  result, whatever the blank.
+- Changing the beaker takes no time.
+- The Limits line names the RSD's limit even for one portion, which has no RSD to judge.
