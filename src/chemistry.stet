@@ -15,7 +15,12 @@ pub table Acid | pkas: [F64] {
   boric        | [9.24]
 }
 
-pub data Sample { acid: Acid = :acetic, millimoles: F64 = 1.25 }
+pub data Sample {
+  acid: Acid = :acetic,
+  millimoles: F64 = 1.25,
+  factor: F64 = 1.0,    // The titrant's real strength, over 0.1 mol/L.
+  blank_ml: F64 = 0.0,  // The titrant that a strong acid in the water takes.
+}
 
 // The average number of protons that a molecule has given up at this pH.
 fn Acid.protons_lost(self, ph: F64) -> F64 {
@@ -32,7 +37,8 @@ fn Acid.protons_lost(self, ph: F64) -> F64 {
 // Finds, by bisection, the pH at which the solution's charges balance.
 pub fn Sample.ph_after(self, titrant_ml: F64) -> F64 {
   total_ml = water_ml + titrant_ml
-  sodium = titrant_molarity * titrant_ml / total_ml
+  sodium = titrant_molarity * @factor * titrant_ml / total_ml
+  strong_acid = titrant_molarity * @factor * @blank_ml / total_ml
   acid = @millimoles / total_ml
 
   var low = -2.0, high = 14.0
@@ -40,7 +46,7 @@ pub fn Sample.ph_after(self, titrant_ml: F64) -> F64 {
     ph = (low + high) / 2.0
     hydrogen = F64(10).pow(-ph)
     positive = sodium + hydrogen
-    negative = water_product / hydrogen + acid * @acid.protons_lost(ph)
+    negative = water_product / hydrogen + acid * @acid.protons_lost(ph) + strong_acid
     if positive > negative { low = ph } else { high = ph }
   }
 

@@ -23,3 +23,13 @@ test "more titrant never lowers the pH" {
     expect sample.ph_after(F64(ml)) <= sample.ph_after(F64(ml + 1))
   }
 }
+
+test "the water alone takes the blank, whatever the factor" {
+  sample = Sample { millimoles: 0.0, factor: each(0.9, 1.0, 1.1), blank_ml: 0.5 }
+  expect sample.ph_after(0.4995) < 6.1 and sample.ph_after(0.5005) > 7.9
+}
+
+test "a stronger titrant reaches neutral sooner, and the blank comes on top" {
+  sample = Sample { acid: :hydrochloric, millimoles: 1.1, factor: 1.1, blank_ml: 0.25 }
+  expect (sample.ph_after(10.25) - 7.0).abs() < 0.01
+}
