@@ -6,3 +6,4 @@ limits src/main.stet
   only src/burette may use src/hardware.Plunger
   only src/burette may use src/hardware.Valve
   only src/electrode may use src/hardware.Probe
+  only src/series may use src/hardware.Rack

@@ -2,7 +2,7 @@
 // driver does something that would damage a real one. Its time is simulated too.
 import random
 import ./chemistry { Sample }
-import ./hardware { Delay, Microvolts, Outlet, Plunger, Probe, Valve, Vessel }
+import ./hardware { Delay, Microvolts, Outlet, Plunger, Probe, Rack, Valve, Vessel }
 import ./hardware { full_scale, ideal_slope, steps_per_ml, stroke }
 
 const step_time = 1ms
@@ -22,6 +22,7 @@ pub type Breakdown =
 // What's in the beaker, how the instrument is built, and what's going to go wrong with it.
 pub data Setup {
   sample: Sample = Sample {},
+  rack: List<Sample> = [],  // The portions of a series, each of which replaces the sample in turn.
   slack: Size = 37,
   probe_slope: F64 = 98.5,     // Percent of the ideal.
   probe_offset: F64 = 6.0,     // Millivolts at pH 7.
@@ -36,6 +37,7 @@ type Turn { from: Outlet, started: Duration }
 
 pub type Bench {
   setup: Setup,
+  sample: Sample,
   pub readonly elapsed: Duration = 0s,
   pub readonly steps_in_sample: Size = 0,
   pub readonly steps_lost: Size = 0,  // Pushes that slipped.
@@ -48,7 +50,9 @@ pub type Bench {
   noise: random.Rng,
 }
 
-pub fn Bench.new(setup: Setup) -> Bench { Bench { setup, noise: random.new(setup.seed) } }
+pub fn Bench.new(setup: Setup) -> Bench {
+  Bench { setup, sample: setup.sample, noise: random.new(setup.seed) }
+}
 
 fn Bench.has_broken(self, part: Breakdown) -> Bool {
   @setup.breakdown == part and @elapsed >= @setup.breaks_at
@@ -118,7 +122,7 @@ fn Bench.true_ph(self, vessel: Vessel) -> F64 {
   match vessel {
     :buffer_4 => 4.0
     :buffer_10 => 10.0
-    :sample => @setup.sample.ph_after(F64(@steps_in_sample) / F64(steps_per_ml))
+    :sample => @sample.ph_after(F64(@steps_in_sample) / F64(steps_per_ml))
   }
 }
 
@@ -156,5 +160,15 @@ pub Bench is Delay {
   fn wait(edit self, time: Duration) {
     @pass_time(time)
     @let_probe_respond(time)
+  }
+
+  fn now(self) -> Duration { @elapsed }
+}
+
+// Only the beaker changes. The rest of the instrument carries on as it was left.
+pub Bench is Rack {
+  fn load(edit self, position: Size) {
+    @sample = @setup.rack[position]
+    @steps_in_sample = 0
   }
 }

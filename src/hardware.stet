@@ -44,4 +44,13 @@ pub port Probe {
 
 pub port Delay {
   wait(time: Duration)
+
+  // The time since the instrument was switched on.
+  now() readonly -> Duration
+}
+
+// Holds a fresh beaker for each portion of a series.
+pub port Rack {
+  // Swaps the sample for the beaker at this position, counting from 0.
+  load(position: Size)
 }

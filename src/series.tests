@@ -1,0 +1,95 @@
+import ./bench { Bench, Breakdown, Setup }
+import ./chemistry { Sample }
+import ./hardware { Plunger, Probe, Valve }
+
+type Slack = Int where 0 <= it <= 200
+type Seconds = Int where 0 <= it <= 2100
+
+fn samples(millimoles: [F64]) -> List<Sample> {
+  millimoles.map(amount => Sample { millimoles: amount })
+}
+
+// Runs a series, and checks that no beaker was touched after the last portion that it reports.
+fn run_on(setup: Setup, blank: Milliliters = 0) -> Series {
+  var bench = Bench.new(setup)
+  series = with Plunger, Valve, Probe, Delay, Rack = edit bench {
+    earlier = Rack.load.calls.size  // A test may run several series.
+    done = run(setup.rack.size, blank)
+    expect Rack.load.calls[earlier..].map(call => Int(call.args.position))
+      == List.filled_by(done.portions.size, at => at)
+    done
+  }
+
+  latest = series.portions[series.portions.size - 1]
+  expect latest.test.record.burette.delivered == bench.steps_in_sample + bench.steps_lost
+  expect series.portions.sum(portion => portion.elapsed) == bench.elapsed
+  series
+}
+
+// The answer has to be within 0.01 mL.
+fn expect_end_point(portion: Portion, true_steps: Int) {
+  :end_point(steps) = portion.test.outcome else panic("no result: {portion.test.outcome}")
+  expect (steps - true_steps).abs() <= 20
+}
+
+test "each portion has its own end point and totals, whatever the slack" (slack: Slack, seed: u8) {
+  series = run_on(Setup { rack: samples([0.6, 0.1, 1.1]), slack, seed })
+  expect series.ending == :complete
+  for at, (steps, fills) in [(12_000, 2), (2000, 1), (22_000, 3)] {
+    expect_end_point(series.portions[at], steps)
+    burette = series.portions[at].test.record.burette
+    expect burette.fills == fills and burette.slack_taken_up == fills * slack
+  }
+}
+
+test "each beaker has room for 100 mL of its own" {
+  series = run_on(Setup { rack: samples([9.0, 9.0, 20.0, 1.0]) })
+  expect series.ending == :no_result and series.portions.size == 3
+  expect_end_point(series.portions[1], 180_000)
+  expect series.portions[2].test.outcome == :fault(:beaker_full)
+  expect series.portions[2].test.record.burette.delivered == 200_000
+}
+
+test "the noise carries on from one portion to the next" {
+  series = run_on(Setup { rack: samples([0.1, 0.1]), probe_lag: 0s })
+  expect series.portions[0].test.record.doses != series.portions[1].test.record.doses
+}
+
+test "a later portion's first fill doesn't turn to the bottle or pull" {
+  // The first portion's turn takes 0.6 s, and its 10,037 pulls take 1 ms each.
+  series = run_on(Setup { rack: samples([0.1, 0.1]), probe_lag: 0s, probe_noise: 0.0 })
+  expect series.portions[0].test == series.portions[1].test
+  expect series.portions[0].elapsed - series.portions[1].elapsed == 10_637ms
+}
+
+test "an end point has to be 0.1 mL beyond the blank, which needn't be a whole step" {
+  setup = Setup { rack: samples([0.05, 0.1]), probe_noise: 0.0 }
+  enough = run_on(setup, blank: 0.3995)
+  expect enough.portions[0].test.outcome == :end_point(999) and enough.ending == :complete
+
+  too_little = run_on(setup, blank: each(0.3996, 0.4995, 1))
+  expect too_little.ending == :too_near_blank and too_little.portions.size == 1
+}
+
+test "the last portion can end the series too" {
+  (amount, ending) =
+    each((0.0, Ending.no_result), (0.005, Ending.no_result), (0.05, Ending.too_near_blank))
+  series = run_on(Setup { rack: samples([0.2, amount]) }, blank: 0.45)
+  expect series.ending == ending and series.portions.size == 2
+}
+
+test "a breakdown, at any time, ends the series or leaves every result right" (
+  breakdown: Breakdown,
+  seconds: Seconds,
+) {
+  series = run_on(Setup { rack: samples([0.5, 0.6, 0.7]), breakdown, breaks_at: 1s * seconds })
+  for at, portion in series.portions {
+    if series.ending == :no_result and at == series.portions.size - 1 {
+      expect portion.test.outcome is :fault(_)
+    } else {
+      expect_end_point(portion, 10_000 + 2000 * at)
+    }
+  }
+
+  expect series.ending == :no_result or (series.ending == :complete and series.portions.size == 3)
+}
