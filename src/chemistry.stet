@@ -5,15 +5,19 @@ const water_ml = 50.0
 const titrant_molarity = 0.1
 const water_product = 1e-14
 
+pub type GramsPerMole = Decimal(2)
+
 // Each acid has a pKa for each proton that it can give up.
-pub table Acid | pkas: [F64] {
-  hydrochloric | [-6.3]
-  lactic       | [3.86]
-  acetic       | [4.76]
-  tartaric     | [2.98, 4.34]
-  citric       | [3.13, 4.76, 6.40]
-  boric        | [9.24]
+pub table Acid | molar_mass: GramsPerMole | pkas: [F64] {
+  hydrochloric | 36.46                    | [-6.3]
+  lactic       | 90.08                    | [3.86]
+  acetic       | 60.05                    | [4.76]
+  tartaric     | 150.09                   | [2.98, 4.34]
+  citric       | 192.12                   | [3.13, 4.76, 6.40]
+  boric        | 61.83                    | [9.24]
 }
+
+pub fn Acid.protons(self) -> Int { @pkas.size }
 
 pub data Sample {
   acid: Acid = :acetic,

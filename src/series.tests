@@ -1,3 +1,4 @@
+import ./assay { Blank }
 import ./bench { Bench, Breakdown, Setup }
 import ./chemistry { Sample }
 import ./hardware { Plunger, Probe, Valve }
@@ -10,11 +11,11 @@ fn samples(millimoles: [F64]) -> List<Sample> {
 }
 
 // Runs a series, and checks that no beaker was touched after the last portion that it reports.
-fn run_on(setup: Setup, blank: Milliliters = 0) -> Series {
+fn run_on(setup: Setup, blank: Blank = 0) -> Series {
   var bench = Bench.new(setup)
   series = with Plunger, Valve, Probe, Delay, Rack = edit bench {
     earlier = Rack.load.calls.size  // A test may run several series.
-    done = run(setup.rack.size, blank)
+    done = run(Method { blank }, setup.rack.map(_ => Weight(30)))
     expect Rack.load.calls[earlier..].map(call => Int(call.args.position))
       == List.filled_by(done.portions.size, at => at)
     done
@@ -34,7 +35,7 @@ fn expect_end_point(portion: Portion, true_steps: Int) {
 
 test "each portion has its own end point and totals, whatever the slack" (slack: Slack, seed: u8) {
   series = run_on(Setup { rack: samples([0.6, 0.1, 1.1]), slack, seed })
-  expect series.ending == :complete
+  expect series.ending is :assayed(_)
   for at, (steps, fills) in [(12_000, 2), (2000, 1), (22_000, 3)] {
     expect_end_point(series.portions[at], steps)
     burette = series.portions[at].test.record.burette
@@ -65,7 +66,7 @@ test "a later portion's first fill doesn't turn to the bottle or pull" {
 test "an end point has to be 0.1 mL beyond the blank, which needn't be a whole step" {
   setup = Setup { rack: samples([0.05, 0.1]), probe_noise: 0.0 }
   enough = run_on(setup, blank: 0.3995)
-  expect enough.portions[0].test.outcome == :end_point(999) and enough.ending == :complete
+  expect enough.portions[0].test.outcome == :end_point(999) and enough.ending is :assayed(_)
 
   too_little = run_on(setup, blank: each(0.3996, 0.4995, 1))
   expect too_little.ending == :too_near_blank and too_little.portions.size == 1
@@ -91,5 +92,13 @@ test "a breakdown, at any time, ends the series or leaves every result right" (
     }
   }
 
-  expect series.ending == :no_result or (series.ending == :complete and series.portions.size == 3)
+  expect series.ending == :no_result or (series.ending is :assayed(_) and series.portions.size == 3)
+}
+
+test "each assay comes from its own portion's end point and weight" {
+  var bench = Bench.new(Setup { rack: samples([0.05, 0.1]), probe_noise: 0.0 })
+  series = with Plunger, Valve, Probe, Delay, Rack = edit bench { run(Method {}, [6, 3]) }
+  expect series.portions.map(portion => portion.test.outcome) == [:end_point(999), :end_point(2001)]
+  :assayed(summary) = series.ending else panic("no assay")
+  expect summary.assays.map(figure => "{figure}") == ["49.99", "200.27"]
 }
