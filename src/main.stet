@@ -1,12 +1,17 @@
 // titrate [OPTIONS]
 //
-// Sets up the simulated instrument as the options say, runs one test on it, and prints the report.
+// Sets up the simulated instrument as the options say, runs one test or a series of them on it, and
+// prints the report.
 import cli
 import io
+import ./assay { Limits, Method }
 import ./bench { Bench, Breakdown, Setup }
 import ./chemistry { Acid, Sample }
-import ./hardware { Delay, Plunger, Probe, Valve }
+import ./hardware { Delay, Plunger, Probe, Rack, Valve }
 import ./report
+import ./series { Ending }
+import ./series_options { GivenBlank, GivenFactor, GivenRange, GivenRsd, Purities, Weights }
+import ./series_report
 import ./titration
 
 type Millimoles = F64 where 0.0 <= it <= 500.0, "must be from 0 to 500"
@@ -17,17 +22,30 @@ type Wait = Duration where it >= 0s, "can't be negative"
 
 // Titrates an acid in 50 mL of water with 0.1 mol/L sodium hydroxide, on a simulated instrument.
 data Options {
-  acid: Acid = :acetic,           // what the sample is
-  millimoles: Millimoles = 1.25,  // how much of it there is
-  slack: Size = 37,               // the play in the syringe's gears
-  probe_slope: Percent = 98.5,    // the probe's sensitivity, against the ideal
-  probe_offset: Offset = 6.0,     // its reading at pH 7
-  probe_lag: Wait = 1.5s,         // the time constant of its response
-  probe_noise: Noise = 0.03,      // the standard deviation of its readings
-  seed: Int = 1,                  // chooses the noise
-  breakdown: Breakdown?,          // make something go wrong
-  breaks_at: Wait?,               // how far into the test it does, if not from the start
-} where breaks_at is none or breakdown is not none, "--break-at needs --break"
+  acid: Acid = :acetic,  // what the sample is
+  millimoles: Millimoles?,  // how much of it there is (1.25 by default)
+  slack: Size = 37,  // the play in the syringe's gears
+  probe_slope: Percent = 98.5,  // the probe's sensitivity, against the ideal
+  probe_offset: Offset = 6.0,  // its reading at pH 7
+  probe_lag: Wait = 1.5s,  // the time constant of its response
+  probe_noise: Noise = 0.03,  // the standard deviation of its readings
+  seed: Int = 1,  // chooses the noise
+  breakdown: Breakdown?,  // make something go wrong
+  breaks_at: Wait?,  // how far into the test or series it does, if not from the start
+  weights: Weights?,  // assay up to six portions of these weights, in place of --millimoles
+  factor: GivenFactor?,  // the titrant is 0.1 mol/L times this (1 by default)
+  blank: GivenBlank?,  // the titrant that the water alone takes (0 by default)
+  purity: Purities?,  // the true percent of acid, in all portions or in each (100 by default)
+  limits: GivenRange?,  // give a verdict, with each assay held to these percents
+  max_rsd: GivenRsd?,  // the highest RSD that passes (0.5 by default)
+}
+  where breaks_at is none or breakdown is not none, "--break-at needs --break",
+    weights is none or millimoles is none, "--weights can't be used with --millimoles",
+    weights is not none or (factor is none and blank is none and purity is none and limits is none),
+    "--factor, --blank, --purity and --limits need --weights",
+    max_rsd is none or limits is not none, "--max-rsd needs --limits",
+    if purity is some(given) and weights is some(listed) { given.fits(listed) } else { true },
+    "--purity needs one figure, or one for each portion"
 
 Options is cli.Cli {
   acid as "--acid"
@@ -37,11 +55,53 @@ Options is cli.Cli {
   probe_noise as "--probe-noise MV"
   breakdown as "--break"
   breaks_at as "--break-at"
+  weights as "--weights MG,..."
+  factor as "--factor N"
+  blank as "--blank ML"
+  purity as "--purity PERCENT,..."
+  limits as "--limits LOW,HIGH"
+  max_rsd as "--max-rsd PERCENT"
+}
+
+fn read_options() -> Options {
+  options = cli.read<Options>("titrate")
+
+  // A repeated option takes its last value, which here would drop portions without a word.
+  if Env.args().count(word => word == "--weights" or word.starts_with("--weights=")) > 1 {
+    fail cli.invalid("titrate", "--weights was given twice: list all the portions in one")
+  }
+
+  options
+}
+
+fn Options.method(self) -> Method {
+  Method {
+    acid: @acid,
+    factor: @factor?.value else 1,
+    blank: @blank?.value else 0,
+    limits: @limits.map(range => Limits { range: range.value, max_rsd: @max_rsd?.value else 0.5 }),
+  }
+}
+
+// What's really in the beaker of each portion.
+fn Options.rack(self) -> List<Sample> {
+  listed = @weights else return []
+  method = @method()
+  List.filled_by(listed.each.size, position => {
+    purity = @purity.map(given => given.of_portion(position)) else 100.0
+    Sample {
+      acid: @acid,
+      millimoles: F64(listed.each[position]) * purity / 100.0 / F64(@acid.molar_mass),
+      factor: F64(method.factor),
+      blank_ml: F64(method.blank),
+    }
+  })
 }
 
 fn Options.setup(self) -> Setup {
   Setup {
-    sample: Sample { acid: @acid, millimoles: @millimoles },
+    sample: Sample { acid: @acid, millimoles: @millimoles else 1.25 },
+    rack: @rack(),
     slack: @slack,
     probe_slope: @probe_slope,
     probe_offset: @probe_offset,
@@ -54,16 +114,19 @@ fn Options.setup(self) -> Setup {
 }
 
 fn main() -> u8 {
-  // The instrument is only used for one test, which runs unless the command line stops it.
+  // The instrument is only used for one test, or one series if there are weights. That runs unless
+  // the command line stops it.
   claim never uses Plunger except [titration.run]
   claim never uses Valve except [titration.run]
   claim never uses Probe except [titration.run]
-  claim titration.run.calls.size <= 1
-  claim titration.run called or cli.read<Options> failed _
+  claim series.run.calls.size <= 1
+  claim series.run called or titration.run.calls.size <= 1
+  claim titration.run called or read_options failed _
 
-  // It prints that test's report and nothing else, and exits with its outcome.
+  // For one test, it prints that test's report and nothing else, and exits with its outcome.
   claim before report.render(shown, _) { titration.run returned shown }
   claim titration.run never called
+    or series.run called
     or if io.write_stdout failed _ {
       result == 3
     } else {
@@ -72,15 +135,41 @@ fn main() -> u8 {
       }
     }
 
-  options = cli.read<Options>("titrate") catch e { return cli.report(e) }
+  options = read_options() catch e { return cli.report(e) }
   var bench = Bench.new(options.setup())
-  test = with Plunger, Valve, Probe, Delay = edit bench { titration.run() }
-  io.write_stdout(report.render(test, bench.elapsed)) catch e {
-    return io.report(3, "titrate: the report is incomplete: {e}")
+  if options.weights is some(listed) {
+    method = options.method()
+    done = with Plunger, Valve, Probe, Delay, Rack = edit bench { series.run(method, listed.each) }
+    return print_report(
+      series_report.render(method, done, listed.each.size),
+      exit_code_for(done.ending),
+    )
   }
 
-  match test.outcome {
+  test = with Plunger, Valve, Probe, Delay = edit bench { titration.run() }
+  code: u8 = match test.outcome {
     :end_point(_) => 0
     :fault(_) => 1
   }
+
+  print_report(report.render(test, bench.elapsed), code)
+}
+
+fn exit_code_for(ending: Ending) -> u8 {
+  match ending {
+    :no_result | :too_near_blank => 1
+    :assayed(summary) => match summary.verdict {
+      none | some(:pass) => 0
+      some(:outside_limits(_) | :rsd_too_high) => 4
+    }
+  }
+}
+
+// Returns this exit code, unless the report couldn't be written.
+fn print_report(text: Str, exit_code: u8) -> u8 {
+  io.write_stdout(text) catch e {
+    return io.report(3, "titrate: the report is incomplete: {e}")
+  }
+
+  exit_code
 }

@@ -242,3 +242,78 @@ test "a wrong option is refused before the test begins" with scenarios {
     expect run.exit_code == 2 and run.stdout == "" and run.stderr.starts_with("titrate: ")
   })
 }
+
+table Refusal    | arguments: Str                               | message: Str {
+  no_weights     | "--weights="                                 | "one to six weights"
+  seven          | "--weights 1,2,3,4,5,6,7"                    | "one to six weights"
+  gap            | "--weights 80,,81"                           | "one to six weights"
+  last_comma     | "--weights 80,"                              | "one to six weights"
+  light          | "--weights 80,0.99"                          | "from 1 to 10000"
+  heavy          | "--weights 10000.01"                         | "from 1 to 10000"
+  huge           | "--weights 70000000000000000"                | "from 1 to 10000"
+  fine_weight    | "--weights 80.120"                           | "up to two decimals"
+  twice          | "--weights 80 --weights=81"                  | "--weights was given twice"
+  both           | "--weights 80 --millimoles 1.25"             | "can't be used with --millimoles"
+  lone_factor    | "--factor 1"                                 | "need --weights"
+  lone_blank     | "--blank 0"                                  | "need --weights"
+  lone_purity    | "--purity 100"                               | "need --weights"
+  lone_limits    | "--limits 99,101"                            | "need --weights"
+  lone_rsd       | "--max-rsd 0.5"                              | "--max-rsd needs --limits"
+  unjudged_rsd   | "--weights 80,81 --max-rsd 0.5"              | "--max-rsd needs --limits"
+  weak           | "--weights 80 --factor 0.8999"               | "from 0.9 to 1.1"
+  strong         | "--weights 80 --factor 1.1001"               | "from 0.9 to 1.1"
+  fine_factor    | "--weights 80 --factor 1.00001"              | "up to four decimals"
+  negative_blank | "--weights 80 --blank -0.1"                  | "from 0 to 1,"
+  large_blank    | "--weights 80 --blank 1.0001"                | "from 0 to 1,"
+  fine_blank     | "--weights 80 --blank 0.00001"               | "up to four decimals"
+  under_nothing  | "--weights 80 --purity -1"                   | "from 0 to 110"
+  too_pure       | "--weights 80,81 --purity 100,110.001"       | "from 0 to 110"
+  nan_purity     | "--weights 80 --purity nan"                  | "from 0 to 110"
+  few_purities   | "--weights 80,81,82 --purity 99,100"         | "one for each portion"
+  many_purities  | "--weights 80 --purity 99,100"               | "one for each portion"
+  one_limit      | "--weights 80 --limits 99"                   | "low and then high"
+  three_limits   | "--weights 80 --limits 99,100,101"           | "low and then high"
+  backward       | "--weights 80 --limits 100.1,100.0"          | "low and then high"
+  high_limit     | "--weights 80 --limits 99.00,200.01"         | "from 0 to 200"
+  uneven         | "--weights 80 --limits 99.5,101"             | "the same number of decimals"
+  padded         | "--weights 80 --limits 99.5,100.50"          | "the same number of decimals"
+  fine_limits    | "--weights 80 --limits 99.500,100.500"       | "two at most"
+  large_rsd      | "--weights 80 --limits 0,9 --max-rsd 100.01" | "from 0 to 100"
+  fine_rsd       | "--weights 80 --limits 0,9 --max-rsd 0.501"  | "up to two decimals"
+}
+
+test "a wrong option for a series is named, and nothing runs" with scenarios {
+  refusal = each(Refusal.all)
+  with_tool(() => {
+    run = run_command(refusal.arguments)
+    expect run.exit_code == 2 and run.stdout == "" and run.stderr.contains(refusal.message)
+  })
+}
+
+test "the ends of each range for a series are accepted" {
+  words = each(
+    "--weights 1,10000,1.00,10000.00,5,6 --purity 0,110,99.12345,1,2,3",
+    "--weights 1 --factor 0.9 --blank 0 --limits 0,0 --max-rsd 0",
+    "--weights 1 --factor 1.1000 --blank 1.0000 --limits 200.00,200.00 --max-rsd 100.00",
+  )
+
+  expect cli.parse<Options>("titrate", words.words().list()) succeeds
+}
+
+test "a series exits with its outcome, or with 3 if its report can't be written" with scenarios {
+  (arguments, exit_code) = each(
+    ("--weights 6", 0),
+    ("--weights 6 --limits 99,101", 0),
+    ("--weights 6 --limits 99,101 --purity 95", 4),
+    ("--weights 6,6 --limits 90,101 --purity 95,100", 4),
+    ("--weights 6,6 --limits 0,200 --purity 100,0", 1),
+    ("--weights 6,6 --limits 0,200 --purity 100,0 --blank 1", 1),
+  )
+
+  with_tool(() => {
+    expect run_command(arguments).exit_code == exit_code
+    process = start_command(arguments)
+    process.close_output()
+    expect process.wait_for_exit(1s) == 3
+  })
+}
