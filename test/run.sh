@@ -33,3 +33,11 @@ expect 1 'outside pH 0 to 14' --acid hydrochloric --millimoles 500
 expect 1 'never reached the full mark' --slack 1000000000000
 expect 1 'never settled' --probe-slope 200 --probe-offset -1000 --probe-noise 1000
 expect 1 'its slope is 0.0%' --probe-lag 1000000h --probe-noise 0
+
+# The longest series: six portions that each nearly fill the beaker, with weights that share no
+# factor, so that the mean's denominator is as large as it gets.
+weights=9999.91,9999.89,9999.87,9999.83,9999.79,9999.77
+expect 0 'Verdict:    PASS' --acid citric --weights $weights --purity 6.8 --factor 1.1 --blank 1 \
+  --limits 6.80,6.80 --max-rsd 0 --slack 200
+expect 4 'FAIL: assay 6' --weights $weights --purity 5,5,5,5,5,4.99 --limits 5.00,5.00
+expect 1 'No assay: portion 1 has no result.' --weights $weights --purity 110 --factor 0.9
