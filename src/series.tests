@@ -1,10 +1,13 @@
-import ./assay { Blank }
+import ./assay { Blank, Factor }
 import ./bench { Bench, Breakdown, Setup }
-import ./chemistry { Sample }
+import ./chemistry { Acid, Sample }
 import ./hardware { Plunger, Probe, Valve }
 
 type Slack = Int where 0 <= it <= 200
 type Seconds = Int where 0 <= it <= 2100
+type Micromoles = Int where 20 <= it <= 2700
+type Heavy = Int where 1000 <= it <= 10_000  // Milligrams.
+type Lag = Int where 0 <= it <= 8000         // Milliseconds.
 
 fn samples(millimoles: [F64]) -> List<Sample> {
   millimoles.map(amount => Sample { millimoles: amount })
@@ -101,4 +104,39 @@ test "each assay comes from its own portion's end point and weight" {
   expect series.portions.map(portion => portion.test.outcome) == [:end_point(999), :end_point(2001)]
   :assayed(summary) = series.ending else panic("no assay")
   expect summary.assays.map(figure => "{figure}") == ["49.99", "200.27"]
+}
+
+test "the end point is where the chemistry says, with any factor and blank" (
+  acid: Acid,
+  micromoles: Micromoles,
+  factor: Factor,
+  blank: Blank,
+  seed: u8,
+) {
+  millimoles = F64(micromoles) / 1000.0
+  sample = Sample { acid, millimoles, factor: F64(factor), blank_ml: F64(blank) }
+  series = run_on(Setup { rack: [sample, sample], seed }, blank)
+  if acid is :boric {
+    // Its only jump is the blank's, which mustn't be taken for the acid's.
+    expect series.ending is :no_result | :too_near_blank
+    return
+  }
+
+  true_ml = millimoles * F64(acid.protons()) * 10.0 / F64(factor) + F64(blank)
+  expect series.ending is :assayed(_)
+  for portion in series.portions {
+    expect_end_point(portion, (true_ml * 2000.0).round().to_int() else panic("it's finite"))
+  }
+}
+
+test "the weakest titrant and the heaviest portions don't get a working probe called dead" (
+  acid: Acid,
+  weight: Heavy,
+  lag: Lag,
+  seed: u8,
+) {
+  millimoles = 1.1 * F64(weight) / F64(acid.molar_mass)
+  rack = samples([0.1]) + [Sample { acid, millimoles, factor: 0.9, blank_ml: 1.0 }]
+  series = run_on(Setup { rack, probe_lag: 1ms * lag, seed })
+  expect series.portions.all(portion => portion.test.outcome != :fault(:stopped_responding))
 }
