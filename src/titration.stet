@@ -129,6 +129,9 @@ pub fn run() -> Test {
   // There's no result unless the plunger's return has confirmed the count of every syringe.
   claim if result.outcome is :end_point(_) { is_every_syringe_confirmed() }
 
+  // A result leaves the valve at rest, so that another test can follow.
+  claim if result.outcome is :end_point(_) { is_seated_at(:bottle) }
+
   // Each return is compared with the pushes that were really made, so a sound motor isn't blamed.
   claim before Burette.return_to_full(counted) { counted.is_confirmed_so_far() }
 
@@ -248,6 +251,7 @@ fn trace_curve(edit record: Record) {
   claim record.burette.fills == fills_completed()
   claim if succeeds { record.burette.pushes_counted() == Plunger.push.calls.size }
   claim if succeeds and record.doses.size > 0 { is_every_syringe_confirmed() }
+  claim if succeeds and record.doses.size > 0 { is_seated_at(:bottle) }
   claim Burette.check_last_syringe.calls.size <= 1
 
   claim every Burette.check_last_syringe(_) failed fault { fails fault }
