@@ -14,8 +14,12 @@ pub table scale(places: Places) -> Int {
   4 => 10_000
 }
 
+pub spec fn Figure.in_ten_thousandths(self) -> Int { @units * Int(10).power(4 - @places) }
+
 pub Figure is Shown {
   fn text(self) -> Text {
+    claim result.bytes == fixed_point_text(@units, @places)
+
     whole = @units / scale(@places)
     if @places == 0 { "{whole}" } else { "{whole}.{(@units % scale(@places)).zero_pad(@places)}" }
   }

@@ -74,6 +74,13 @@ pub fn run(method: Method, weights: [Weight]) -> Series {
       and (result.ending is :no_result) == (latest.test.outcome is :fault(_))
   }
 
+  // A batch never passes unless every portion that was listed has an assay within the limits.
+  claim if result.ending is :assayed(summary) and summary.verdict == :pass {
+    method.limits is some(limits)
+      and summary.assays.size == weights.size
+      and every figure in summary.assays { assay.is_within(figure, limits.range) }
+  }
+
   // The summary is of those results, less the blank, and of those weights.
   claim if result.ending is :assayed(summary) {
     any assay.summarize(used, titers) returned found {
