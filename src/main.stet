@@ -122,6 +122,16 @@ fn main() -> u8 {
   claim series.run.calls.size <= 1
   claim series.run called or titration.run.calls.size <= 1
   claim titration.run called or read_options failed _
+  claim every read_options() returned options {
+    (series.run called) == (options.weights is not none)
+  }
+
+  // A series is of every weight that was listed.
+  claim before series.run(method, weights) {
+    any read_options() returned options {
+      options.weights is some(listed) and weights == listed.each and method == options.method()
+    }
+  }
 
   // For one test, it prints that test's report and nothing else, and exits with its outcome.
   claim before report.render(shown, _) { titration.run returned shown }
@@ -132,6 +142,28 @@ fn main() -> u8 {
     } else {
       any report.render(shown, _) returned text {
         io.printed() == text.bytes and result == if shown.outcome is :end_point(_) { 0 } else { 1 }
+      }
+    }
+
+  // It does the same for a series.
+  claim before series_report.render(method, shown, listed) {
+    any series.run(used, weights) returned done {
+      done == shown and used == method and weights.size == listed
+    }
+  }
+
+  claim series.run never called
+    or if io.write_stdout failed _ {
+      result == 3
+    } else {
+      any series_report.render(_, shown, _) returned text {
+        io.printed() == text.bytes
+          and result
+            == if shown.ending is :assayed(summary) {
+              if summary.verdict is none or summary.verdict == :pass { 0 } else { 4 }
+            } else {
+              1
+            }
       }
     }
 
