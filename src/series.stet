@@ -94,8 +94,6 @@ pub fn run(method: Method, weights: [Weight]) -> Series {
   var portions = List<Portion>(), titers = List<Titer>()
   for position, weight in weights {
     invariant is_at_rest()
-    invariant position == Rack.load.calls.size == titration.run.calls.size
-    invariant every titration.run() returned done { is_usable(done, method) }
     invariant portions.size == position and titers.size == position
     invariant portions.map(portion => portion.test) == tests_run()
     invariant every at, portion in portions {

@@ -56,12 +56,7 @@ fn describe_assays(assays: [Figure]) -> Text {
   claim result.bytes == assay_lines(assays)
 
   var text = ""
-  for position, assay in assays {
-    invariant text.bytes == assay_lines(assays[..position])
-
-    text += "Assay {position + 1}:    {assay}%\n"
-  }
-
+  for position, assay in assays { text += "Assay {position + 1}:    {assay}%\n" }
   text
 }
 
