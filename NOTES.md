@@ -1,7 +1,11 @@
 # Notes
 
 ## Open questions
-None.
+- The pre-dose ticket doesn't say what happens when the pre-dose reaches the end point. Taken like
+  any other dose, it would pass for the flat side of a jump, and `--predose 12.6` would report
+  12.604 mL for a sample that takes 12.5. That breaks rule 5, and could pass a weak batch, so such a
+  test has no result (rule 16). Its fault is the existing "the curve has no clear jump". Should the
+  fault name the pre-dose?
 
 ## Rules that must always hold
 1. The reported volume counts exactly the steps that pushed liquid into my sample, and no slack or
@@ -11,7 +15,8 @@ None.
 3. My sample is never sucked back into the syringe, and the beaker never overflows.
 4. A probe that fails calibration, or that never settles, gives me no result.
 5. The result is the steepest point of the printed curve, and a curve with no clear jump has none.
-6. Doses shrink as the curve steepens, so a test is short and still doesn't overshoot.
+6. Doses shrink as the curve steepens, so a test is short and still doesn't overshoot. Only a
+   pre-dose has a size that I choose.
 7. The plunger is never driven past either end of the syringe.
 8. The printed curve has every reading of my sample, in order, and each was taken in my sample.
 9. I never get a result under 0.1 mL.
@@ -21,19 +26,26 @@ None.
 12. I never get PASS unless every printed assay is within the limits, however good the mean.
 13. I never get an assay unless every portion that I listed has a result of its own.
 14. Every rule of a single test holds for each portion of a series, and between portions.
+15. Every step of the pre-dose that goes into my sample is counted, and none of its refills or slack.
+16. A pre-dose that passes the end point gives me no result.
+17. Without `--predose`, nothing about a pre-dose affects my report.
 
 ## Other rules
 - A jump is clear if its dose raised the pH, was at most 0.05 mL, and has a dose that's under half as
   steep somewhere on each side. So plain water and boric acid give no result. It needs no least
   height.
+- After a pre-dose, a clear jump also needs a dose between the two that would be no steeper than the
+  jump even if it had risen 0.02 pH more. So a pre-dose that stops just short of the end point can
+  give no result too. The test still runs to pH 11 and makes its last check.
 - The interpolated end point is rounded down to a whole step.
 - Of several equally steep doses, the first is the jump. An acid with several protons has one end
   point, at its steepest jump.
-- The first dose is the smallest. A fall in pH shrinks the next dose as much as a rise does.
+- Without a pre-dose, the first dose is the smallest. A fall in pH shrinks the next dose as much as a rise does.
 - The last dose is cut short to fit the beaker's 100 mL. A reading that's still below pH 11 then is a
   fault, even if the jump has passed. It names both causes: too much acid, or a probe that's stuck.
 - A probe that has stopped responding is the fault even if that reading also finds the beaker full.
-- A sample that starts at pH 11 gets no fill, so it has no last check.
+- A sample that starts at pH 11 gets no fill and no pre-dose, so it has no last check.
+- A probe that has stopped responding isn't noticed until the whole pre-dose is in.
 - Gears with more than 200 steps of slack are a fault. So is a valve that takes 3 s to turn, a plunger
   that isn't full after two strokes' worth of pulling, and a sample that reads outside pH 0 to 14.
 - The valve is looked at every 20 ms, so the last look that can find it in place is at 2.98 s.
@@ -45,8 +57,8 @@ None.
 - The fills and their slack include the first fill, and leave out one that a fault interrupted.
 - The probe's slope and offset are printed rounded away from the ideal.
 - The same options always give the same report.
-- A weight, a factor, a blank or a limit is written in digits, with no sign or exponent. A trailing
-  zero counts as a decimal, so 80.120 mg is a wrong option.
+- A weight, a factor, a blank, a limit or a pre-dose is written in digits, with no sign or exponent.
+  A trailing zero counts as a decimal, so 80.120 mg is a wrong option.
 - Giving `--weights` twice is a wrong option, since keeping only the last list would drop portions.
   Any other option that's repeated takes its last value.
 - The blank isn't rounded to a step. An end point that's exactly 0.1 mL beyond it is enough.
