@@ -12,6 +12,10 @@ const target_rise: Ph = 0.1
 // A dose of more than 0.05 mL doesn't locate a jump well enough to report.
 const max_end_dose = 100
 
+// A dose's rise is taken to be out by less than this. A slow and noisy probe that's still catching
+// up with a pre-dose has been seen to put one out by about half as much.
+const rise_error: Ph = 0.02
+
 // A working probe's pH moves by at least this much in 5 mL. Even in the most acid that a sample can
 // hold, the titrant moves it by about three times that.
 pub const min_response: Ph = 0.005
@@ -111,6 +115,12 @@ fn Dose.is_under_half_as_steep(self, peak: Dose) -> Bool {
   2 * @rise() * peak.steps() < peak.rise() * @steps()
 }
 
+fn Dose.is_flatter_beyond_error(self, peak: Dose) -> Bool {
+  claim result == is_surely_flatter(self, peak)
+
+  (@rise() + rise_error.units) * peak.steps() <= peak.rise() * @steps()
+}
+
 // The steepest dose, and the ones on either side of it.
 pub type Jump { before: Dose, pub readonly peak: Dose, after: Dose }
   claim not is_at_least_as_steep(@before, @peak) and is_at_least_as_steep(@peak, @after)
@@ -126,20 +136,30 @@ spec fn is_much_flatter(dose: Dose, peak: Dose) -> Bool {
   2 * height(dose) * width(peak) < height(peak) * width(dose)
 }
 
+// It would be no steeper than the peak even if it had risen 0.02 pH more.
+spec fn is_surely_flatter(dose: Dose, peak: Dose) -> Bool {
+  (height(dose) + 20) * width(peak) <= height(peak) * width(dose)
+}
+
 // The steepest dose is at this position. It raised the pH, was at most 0.05 mL, and has a dose
-// that's under half as steep somewhere on each side.
-pub spec fn has_clear_jump_at(doses: [Dose], at: Int) -> Bool {
+// that's under half as steep somewhere on each side. If the first dose is a pre-dose, one between
+// that and the steepest is surely flatter.
+pub spec fn has_clear_jump_at(doses: [Dose], at: Int, has_predose: Bool) -> Bool {
   is_first_steepest(doses, at)
     and height(doses[at]) > 0
     and width(doses[at]) <= 100
     and (any dose in doses[..at] { is_much_flatter(dose, doses[at]) })
-    and any dose in doses[at + 1..] { is_much_flatter(dose, doses[at]) }
+    and (any dose in doses[at + 1..] { is_much_flatter(dose, doses[at]) })
+    and (not has_predose or any earlier in 1..at { is_surely_flatter(doses[earlier], doses[at]) })
 }
 
 // Finds the steepest dose, if it's a clear jump: a small dose that raised the pH, with a much
 // flatter one somewhere on each side. A very weak acid is steepest at the very start, and a probe
 // that lurches during a large dose says little about the sample.
-pub fn find_jump(doses: [Dose]) -> Jump? {
+//
+// A pre-dose is flat on average even if the jump was inside it, and the steepest dose is then only
+// the jump's tail. So the curve has to be seen to steepen after a pre-dose.
+pub fn find_jump(doses: [Dose], has_predose: Bool = false) -> Jump? {
   claim if result is some(jump) {
     doses.has(jump.peak) and every other in doses { is_at_least_as_steep(jump.peak, other) }
   }
@@ -147,12 +167,12 @@ pub fn find_jump(doses: [Dose]) -> Jump? {
   claim if result is some(jump) { width(jump.peak) <= 100 and height(jump.peak) > 0 }
 
   claim if result is none {
-    every at in 0..doses.size { not has_clear_jump_at(doses, at) }
+    every at in 0..doses.size { not has_clear_jump_at(doses, at, has_predose) }
   }
 
   claim if result is some(jump) {
     any at in 1..doses.size - 1 {
-      has_clear_jump_at(doses, at)
+      has_clear_jump_at(doses, at, has_predose)
         and jump.before == doses[at - 1]
         and jump.peak == doses[at]
         and jump.after == doses[at + 1]
@@ -165,6 +185,7 @@ pub fn find_jump(doses: [Dose]) -> Jump? {
     and peak.steps() <= max_end_dose
     and doses[..at].any(dose => dose.is_under_half_as_steep(peak))
     and doses[at + 1..].any(dose => dose.is_under_half_as_steep(peak))
+    and (not has_predose or doses[1..at].any(dose => dose.is_flatter_beyond_error(peak)))
   if is_clear { Jump { before: doses[at - 1], peak, after: doses[at + 1] } } else { none }
 }
 

@@ -12,8 +12,8 @@ fn doses_of(shape: [(Int, Int)]) -> List<Dose> {
 
 fn next_after(steps: Int, rise: Int) -> Int { dose_after(doses_of([(steps, rise)])[0]) }
 
-fn end_point(shape: [(Int, Int)]) -> Int? {
-  find_jump(doses_of(shape)).map(jump => jump.steepest_point())
+fn end_point(shape: [(Int, Int)], has_predose: Bool = false) -> Int? {
+  find_jump(doses_of(shape), has_predose).map(jump => jump.steepest_point())
 }
 
 test "doses double on a flat curve, up to 1 mL" {
@@ -61,6 +61,28 @@ test "a jump needs a dose that's under half as steep on each side" {
 test "a jump inside a dose of more than 0.05 mL isn't located" {
   expect end_point([(1000, 10), (100, 5000), (1000, 10)]) == 1050
   expect end_point([(1000, 10), (101, 5000), (1000, 10)]) is none
+}
+
+test "the tail of a jump that was inside the pre-dose isn't a jump" {
+  expect end_point([(25_200, 7000), (10, 21), (20, 39), (1000, 700)], has_predose: true) is none
+}
+
+test "nor is it if a slow probe makes the second dose of that tail look the steepest" {
+  expect end_point([(8334, 7590), (10, 4), (20, 30), (400, 200)], has_predose: true) is none
+}
+
+test "after a pre-dose, the curve has to steepen by 0.02 pH in a dose" {
+  expect end_point([(1000, 100), (10, 480), (20, 1000), (10, 0)], has_predose: true) == 1010
+  expect end_point([(1000, 100), (10, 481), (20, 1000), (10, 0)], has_predose: true) is none
+}
+
+test "any dose between the pre-dose and the jump can show that, and no later one can" {
+  expect end_point([(1000, 100), (10, 490), (10, 400), (10, 490), (10, 500), (10, 0)], true) == 1030
+  expect end_point([(1000, 100), (10, 490), (10, 500), (10, 400), (10, 0)], true) is none
+}
+
+test "a pre-dose that's the steepest dose leaves no jump" {
+  expect end_point([(200, 6000), (10, 10), (10, 200), (10, 10)], has_predose: true) is none
 }
 
 test "a probe has stopped responding if it moves by under 0.005 in 5 mL, either way" {

@@ -76,7 +76,8 @@ spec fn is_sized_by_slope(doses: [Dose]) -> Bool {
 // It's in the curve's clear jump, and is interpolated from the doses beside that one.
 spec fn is_end_point_of(doses: [Dose], steps: Int) -> Bool {
   any at in 1..doses.size - 1 {
-    has_clear_jump_at(doses, at) and is_interpolated(steps, doses[at - 1], doses[at], doses[at + 1])
+    has_clear_jump_at(doses, at, false)
+      and is_interpolated(steps, doses[at - 1], doses[at], doses[at + 1])
   }
 }
 
@@ -138,7 +139,7 @@ pub fn run() -> Test {
   // The last check waits for pH 11, follows no fault, and its own fault comes before the curve's.
   claim before Burette.check_last_syringe(_) { has_reached_final_ph() and not has_drive_failed() }
   claim every Burette.check_last_syringe(_) failed fault { result.outcome == :fault(fault) }
-  claim before curve.find_jump(_) { Burette.check_last_syringe returned _ }
+  claim before curve.find_jump(_, _) { Burette.check_last_syringe returned _ }
 
   // Nothing moves after it.
   claim Burette.check_last_syringe.calls.size <= 1
@@ -166,7 +167,7 @@ pub fn run() -> Test {
       or (fault is :no_clear_jump
         and has_reached_final_ph()
         and every at in 0..result.record.doses.size {
-          not has_clear_jump_at(result.record.doses, at)
+          not has_clear_jump_at(result.record.doses, at, false)
         })
       or (fault is :too_little_sample
         and has_reached_final_ph()
