@@ -178,7 +178,7 @@ fn main() -> u8 {
     )
   }
 
-  test = with Plunger, Valve, Probe, Delay = edit bench { titration.run() }
+  test = with Plunger, Valve, Probe, Delay = edit bench { titration.run(none) }
   code: u8 = match test.outcome {
     :end_point(_) => 0
     :fault(_) => 1

@@ -45,15 +45,15 @@ pub fn run(method: Method, weights: [Weight]) -> Series {
     position < weights.size and position == Rack.load.calls.size == titration.run.calls.size
   }
 
-  claim before titration.run() { Rack.load.calls.size == titration.run.calls.size + 1 }
+  claim before titration.run(_) { Rack.load.calls.size == titration.run.calls.size + 1 }
 
   // Between portions the instrument is at rest, which is how a test expects to find it.
   claim before Rack.load(_) { is_at_rest() }
-  claim before titration.run() { is_at_rest() }
+  claim before titration.run(_) { is_at_rest() }
 
   // No beaker is touched after a portion that can't be used.
   claim before Rack.load(_) {
-    every titration.run() returned test { is_usable(test, method) }
+    every titration.run(_) returned test { is_usable(test, method) }
   }
 
   // The portions are the tests that were run, in order, each with its own weight.
@@ -104,7 +104,7 @@ pub fn run(method: Method, weights: [Weight]) -> Series {
 
     Rack.load(position)
     started = Delay.now()
-    test = titration.run()
+    test = titration.run(none)
     portions.push(Portion { weight, test, elapsed: Delay.now() - started })
 
     :end_point(steps) = test.outcome else return Series { portions, ending: :no_result }

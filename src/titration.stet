@@ -7,6 +7,7 @@ import ./curve { is_unresponsive_at }
 import ./electrode { Calibration, Ph, is_dipped_in }
 import ./fault { Fault }
 import ./hardware { Plunger, Probe, Valve, steps_per_ml }
+import ./predose { Predose }
 
 // By this pH, the jump of any acid that's strong enough to titrate is well behind.
 pub const final_ph: Ph = 11
@@ -64,19 +65,28 @@ spec fn has_met(fault: Fault, doses: [Dose]) -> Bool {
       and latest.steps == 200_000)
 }
 
-// The first dose is the smallest, and each other is sized from the one before. Any is cut short to
-// fit the beaker.
-spec fn is_sized_by_slope(doses: [Dose]) -> Bool {
+// Any pre-dose comes first, and then the smallest dose. Each other is sized from the one before.
+spec fn size_at(doses: [Dose], at: Int, predose: Predose?) -> Int {
+  if at == 0 {
+    predose?.steps else 10
+  } else if at == 1 and predose is not none {
+    10
+  } else {
+    curve.dose_after(doses[at - 1])
+  }
+}
+
+// Each dose has that size, unless it's cut short to fit the beaker.
+spec fn is_sized_by_method(doses: [Dose], predose: Predose?) -> Bool {
   every at, dose in doses {
-    wanted = if at == 0 { 10 } else { curve.dose_after(doses[at - 1]) }
-    dose.to.steps == min(dose.from.steps + wanted, 200_000)
+    dose.to.steps == min(dose.from.steps + size_at(doses, at, predose), 200_000)
   }
 }
 
 // It's in the curve's clear jump, and is interpolated from the doses beside that one.
-spec fn is_end_point_of(doses: [Dose], steps: Int) -> Bool {
+spec fn is_end_point_of(doses: [Dose], steps: Int, predose: Predose?) -> Bool {
   any at in 1..doses.size - 1 {
-    has_clear_jump_at(doses, at, false)
+    has_clear_jump_at(doses, at, predose is not none)
       and is_interpolated(steps, doses[at - 1], doses[at], doses[at + 1])
   }
 }
@@ -86,7 +96,7 @@ pub type Outcome = end_point(Size) | fault(Fault)
 
 pub data Test { record: Record, outcome: Outcome }
 
-pub fn run() -> Test {
+pub fn run(predose: Predose?) -> Test {
   // The plunger never moves while the valve is turning, and never draws from the sample.
   claim before Plunger.push() { is_seated_at(:bottle) or is_seated_at(:sample) }
   claim before Plunger.pull() { is_seated_at(:bottle) }
@@ -153,7 +163,7 @@ pub fn run() -> Test {
   claim every measure(_, _) returned point { 0 <= point.ph <= 14 }
 
   // Each dose on the curve has the size that the method gives it.
-  claim is_sized_by_slope(result.record.doses)
+  claim is_sized_by_method(result.record.doses, predose)
 
   // Each dose follows a fresh reading below pH 11.
   claim before Burette.dispense(_, _) {
@@ -167,11 +177,11 @@ pub fn run() -> Test {
       or (fault is :no_clear_jump
         and has_reached_final_ph()
         and every at in 0..result.record.doses.size {
-          not has_clear_jump_at(result.record.doses, at, false)
+          not has_clear_jump_at(result.record.doses, at, predose is not none)
         })
       or (fault is :too_little_sample
         and has_reached_final_ph()
-        and any steps in 0..200 { is_end_point_of(result.record.doses, steps) })
+        and any steps in 0..200 { is_end_point_of(result.record.doses, steps, predose) })
   }
 
   // The curve never goes on past a reading that shows that the probe has stopped responding.
@@ -221,11 +231,14 @@ pub fn run() -> Test {
   }
 
   // That dose is a clear jump, and the result is interpolated from the doses beside it.
-  claim if result.outcome is :end_point(steps) { is_end_point_of(result.record.doses, steps) }
+  claim if result.outcome is :end_point(steps) {
+    is_end_point_of(result.record.doses, steps, predose)
+  }
 
   var record = Record {}
-  trace_curve(edit record) catch fault { return Test { record, outcome: :fault(fault) } }
-  jump = curve.find_jump(record.doses) else return Test { record, outcome: :fault(:no_clear_jump) }
+  trace_curve(edit record, predose) catch fault { return Test { record, outcome: :fault(fault) } }
+  jump = curve.find_jump(record.doses, has_predose: predose is not none)
+    else return Test { record, outcome: :fault(:no_clear_jump) }
 
   // Only a sample that got no dose skips the last check, and it has no jump.
   prove record.doses.size > 0
@@ -236,10 +249,10 @@ pub fn run() -> Test {
   Test { record, outcome: :end_point(steps) }
 }
 
-fn trace_curve(edit record: Record) {
+fn trace_curve(edit record: Record, predose: Predose?) {
   proved require record == Record {}
   claim record.readings() == readings_taken() and record.is_unbroken()
-  claim is_sized_by_slope(record.doses)
+  claim is_sized_by_method(record.doses, predose)
   claim if fails fault { has_met(fault, record.doses) } else { has_reached_final_ph() }
   claim every at in 0..record.doses.size - 1 { not is_unresponsive_at(record.doses, at) }
   claim if ends_unresponsive(record.doses) {
@@ -272,7 +285,7 @@ fn trace_curve(edit record: Record) {
   var latest = measure(calibration, record.burette.delivered)
   record.start = latest
 
-  var wanted = curve.min_dose  // Nothing is known of the slope yet.
+  var wanted: Size = predose?.steps else curve.min_dose  // Nothing is known of the slope yet.
   while latest.ph < final_ph {
     invariant record.burette.is_ready() and not has_drive_failed()
     invariant record.burette.fills == fills_completed()
@@ -284,10 +297,9 @@ fn trace_curve(edit record: Record) {
     invariant record.start is not none and record.readings().last() == latest
     invariant last measure returned latest
     invariant electrode.read_settled never failed
-    invariant is_sized_by_slope(record.doses)
+    invariant is_sized_by_method(record.doses, predose)
     invariant every at in 0..record.doses.size - 1 { not is_unresponsive_at(record.doses, at) }
-    invariant wanted
-      == if record.doses.last() is some(recent) { curve.dose_after(recent) } else { 10 }
+    invariant wanted == size_at(record.doses, record.doses.size, predose)
 
     if curve.has_stopped_responding(record.doses) { fail Fault.stopped_responding }
     room = beaker_room - record.burette.delivered
@@ -297,7 +309,10 @@ fn trace_curve(edit record: Record) {
     dose = Dose { from: latest, to: measure(calibration, record.burette.delivered) }
     record.doses.push(dose)
     latest = dose.to
-    wanted = curve.dose_after(dose)
+
+    // A pre-dose's slope says nothing of the curve where it ends.
+    was_predose = predose is not none and record.doses.size == 1
+    wanted = if was_predose { curve.min_dose } else { curve.dose_after(dose) }
   }
 
   record.burette.check_last_syringe()

@@ -12,8 +12,9 @@ type Fills = Int where 1 <= it <= 18
 type Nearby = Int where -20 <= it <= 20  // Steps.
 type Seconds = Int where 0 <= it <= 700
 type Excess = Int where 11 <= it <= 500  // More millimoles than the beaker has room to neutralize.
-type Lag = Int where 0 <= it <= 8000     // Milliseconds.
-type Noise = Int where 0 <= it <= 120    // Microvolts.
+type Lag = Int where 0 <= it <= 8000  // Milliseconds.
+type Noise = Int where 0 <= it <= 120  // Microvolts.
+type Margin = Int where 200 <= it <= 12_000  // Steps.
 
 // How many molecules of titrant it takes to neutralize one of the acid.
 table Titratable | acid: Acid    | protons: Int {
@@ -26,9 +27,9 @@ table Titratable | acid: Acid    | protons: Int {
 
 // Runs a test, and checks its count against what really reached the beaker. The count includes any
 // steps that slipped, so there mustn't be a result then.
-fn run_on(setup: Setup) -> Test {
+fn run_on(setup: Setup, predose: Predose? = none) -> Test {
   var bench = Bench.new(setup)
-  test = with Plunger, Valve, Probe, Delay = edit bench { run() }
+  test = with Plunger, Valve, Probe, Delay = edit bench { run(predose) }
   expect test.record.burette.delivered == bench.steps_in_sample + bench.steps_lost
   if test.outcome is :end_point(_) { expect bench.steps_lost == 0 }
   test
@@ -38,6 +39,10 @@ fn run_on(setup: Setup) -> Test {
 fn expect_end_point(test: Test, true_steps: Int) {
   :end_point(steps) = test.outcome else panic("no result: {test.outcome}")
   expect (steps - true_steps).abs() <= 20
+}
+
+fn Titratable.needing(self, steps: Int) -> Sample {
+  Sample { acid: @acid, millimoles: F64(steps) / F64(@protons * 1000 * steps_per_micromole) }
 }
 
 // Citric acid has the broadest peak, so a reading that's a little out moves its end point the most.
@@ -202,7 +207,7 @@ test "plain water, or an acid that's too weak to jump, gives no result" {
 }
 
 // Runs a test in which the probe reads the two buffers truly, and then these values in the sample.
-fn run_reading(values: [Ph]) -> Test {
+fn run_reading(values: [Ph], predose: Predose? = none) -> Test {
   buffers: List<Ph> = [4, 10]
   var bench = Bench.new(Setup {})
   with Plunger, Valve, Probe, Delay = edit bench {
@@ -210,7 +215,7 @@ fn run_reading(values: [Ph]) -> Test {
       for _ in 0..30 { Probe.read.answer_next(60 * (7000 - ph.units)) }
     }
 
-    run()
+    run(predose)
   }
 }
 
@@ -268,4 +273,118 @@ test "however the readings jump about, all are kept, and a result is inside the 
   } else {
     expect test.outcome == :fault(:no_clear_jump)
   }
+}
+
+test "a pre-dose is one dose, and the smallest follows it" {
+  record = run_reading([3, 3.01, 3.01, 3.01, 12], Predose { steps: 23_000 }).record
+  expect record.doses.map(dose => dose.steps()) == [23_000, 10, 20, 40]
+  expect record.burette.fills == 3
+}
+
+test "a pre-dose refills only when the syringe is empty and more is wanted" {
+  (steps, fills) = each((200, 1), (9998, 1), (10_000, 2), (19_998, 2), (180_000, 19))
+  burette = run_reading([3, 11], Predose { steps }).record.burette
+  expect burette.delivered == steps and burette.fills == fills
+}
+
+test "a sample that starts at pH 11 gets no pre-dose" {
+  expect run_reading([11], Predose { steps: 200 }).record.burette == Burette.new()
+}
+
+test "a pre-dose that stops 0.1 mL short or more leaves the end point where the chemistry says" (
+  kind: Titratable,
+  predose: Predose,
+  margin: Margin,
+  slack: Slack,
+  seed: u8,
+) {
+  steps = predose.steps + margin
+  expect_end_point(run_on(Setup { sample: kind.needing(steps), slack, seed }, predose), steps)
+}
+
+test "a pre-dose that stops nearer than that gives the right result or none" (
+  kind: Titratable,
+  predose: Predose,
+  seed: u8,
+) {
+  steps = predose.steps + each(1, 8, 16, 40, 100)
+  test = run_on(Setup { sample: kind.needing(steps), seed }, predose)
+  if test.outcome != :fault(:no_clear_jump) { expect_end_point(test, steps) }
+}
+
+test "a pre-dose that passes the end point gives no result, however poor the probe" (
+  kind: Titratable,
+  predose: Predose,
+  lag: Lag,
+  noise: Noise,
+  seed: u8,
+) {
+  sample = kind.needing(max(predose.steps - each(1, 30, 200, 1000), 0))
+  setup = Setup { sample, probe_lag: 1ms * lag, probe_noise: F64(noise) / 1000.0, seed }
+  expect run_on(setup, predose).outcome is :fault(:no_clear_jump | :never_settled(_))
+}
+
+test "the most jump-like curves that have been found after a pre-dose give no result" {
+  (acid, millimoles, steps, lag, noise, seed) = each(
+    (Acid.lactic, 7.2725, 146_672, 1500ms, 0.03, 9091),
+    (Acid.lactic, 0.4326, 9018, 7266ms, 0.1, 2711),
+    (Acid.citric, 1.28585, 77_380, 7141ms, 0.128, 9034),
+    (Acid.boric, 0.4336, 8572, 4879ms, 0.128, 2116),
+  )
+
+  setup = Setup { sample: Sample { acid, millimoles }, probe_lag: lag, probe_noise: noise, seed }
+  test = run_on(setup, Predose { steps })
+  expect test.outcome == :fault(:no_clear_jump)
+  expect curve.find_jump(test.record.doses, has_predose: false) is not none
+}
+
+test "a pre-dose doesn't give boric acid a jump" (
+  micromoles: Micromoles,
+  predose: Predose,
+  seed: u8,
+) {
+  sample = Sample { acid: :boric, millimoles: F64(predose.steps) / 20_000.0 }
+  more = Sample { ..sample, millimoles: sample.millimoles + F64(micromoles) / 1000.0 }
+  test = run_on(Setup { sample: each(sample, more), seed }, predose)
+  expect test.outcome is :fault(:no_clear_jump | :beaker_full)
+}
+
+test "a breakdown during a pre-dose gives its fault, and every step so far is counted" {
+  // The pre-dose's second syringe is poured from 77.55 s, at 1 ms a step.
+  (breakdown, fault, delivered, doses) = each(
+    (Breakdown.valve, Fault.valve_stuck(:bottle), 19_998, 0),
+    (Breakdown.motor, Fault.motor_stalled, 14_449, 0),
+    (Breakdown.slip, Fault.lost_steps(100), 19_998, 0),
+    (Breakdown.drift, Fault.never_settled(:sample), 23_000, 0),
+    (Breakdown.cable, Fault.off_scale, 23_000, 0),
+  )
+
+  test = run_on(Setup { breakdown, breaks_at: 82s }, Predose { steps: 23_000 })
+  expect test.outcome == :fault(fault) and test.record.doses.size == doses
+  expect test.record.burette.delivered == delivered
+}
+
+test "a probe that freezes in a pre-dose is found by the usual rule" {
+  // By 82 s it has followed the first syringe, so it takes another 5 mL to show that it's stuck.
+  (breaks_at, delivered) = each((60s, 23_000), (82s, 33_550))
+  test = run_on(Setup { breakdown: :freeze, breaks_at }, Predose { steps: 23_000 })
+  expect test.outcome == :fault(:stopped_responding) and test.record.burette.delivered == delivered
+}
+
+test "no breakdown, at any time, gives a wrong result after a pre-dose" (
+  breakdown: Breakdown,
+  seconds: Seconds,
+) {
+  setup = Setup { breakdown, breaks_at: 1s * seconds }
+  test = run_on(setup, Predose { steps: each(23_000, 25_200) })
+  if test.outcome is :end_point(_) { expect_end_point(test, 1250 * steps_per_micromole) }
+}
+
+test "a pre-dose doesn't get a working probe called dead" (lag: Lag, noise: Noise, seed: u8) {
+  // This curve is the flattest. After 5 mL, it's compared with the first reading, which is high
+  // while the probe is still coming down from its buffer.
+  sample = Sample { acid: :tartaric, millimoles: 500.0 }
+  setup = Setup { sample, probe_lag: 1ms * lag, probe_noise: F64(noise) / 1000.0, seed }
+  expect run_on(setup, Predose { steps: 10_000 }).outcome
+    is :fault(:beaker_full | :never_settled(_))
 }
