@@ -127,7 +127,7 @@ fn main() -> u8 {
   }
 
   // A series is of every weight that was listed.
-  claim before series.run(method, weights) {
+  claim before series.run(method, weights, _) {
     any read_options() returned options {
       options.weights is some(listed) and weights == listed.each and method == options.method()
     }
@@ -147,7 +147,7 @@ fn main() -> u8 {
 
   // It does the same for a series.
   claim before series_report.render(method, shown, listed) {
-    any series.run(used, weights) returned done {
+    any series.run(used, weights, _) returned done {
       done == shown and used == method and weights.size == listed
     }
   }
@@ -171,7 +171,10 @@ fn main() -> u8 {
   var bench = Bench.new(options.setup())
   if options.weights is some(listed) {
     method = options.method()
-    done = with Plunger, Valve, Probe, Delay, Rack = edit bench { series.run(method, listed.each) }
+    done = with Plunger, Valve, Probe, Delay, Rack = edit bench {
+      series.run(method, listed.each, none)
+    }
+
     return print_report(
       series_report.render(method, done, listed.each.size),
       exit_code_for(done.ending),

@@ -2,6 +2,7 @@
 import ./assay { Method, Summary, Titer, Weight }
 import ./burette { is_seated_at, switch_shows }
 import ./hardware { Delay, Plunger, Probe, Rack, Valve }
+import ./predose { Predose }
 import ./titration { Test }
 import ./volume { Milliliters, volume_of }
 
@@ -35,7 +36,7 @@ spec fn is_at_rest() -> Bool {
   titration.run never called or (is_seated_at(:bottle) and switch_shows(is_full: true))
 }
 
-pub fn run(method: Method, weights: [Weight]) -> Series {
+pub fn run(method: Method, weights: [Weight], predose: Predose?) -> Series {
   // The instrument is only driven by whole tests. Each gets the next beaker, and keeps it
   // throughout.
   claim never uses Plunger except [titration.run]
@@ -46,6 +47,9 @@ pub fn run(method: Method, weights: [Weight]) -> Series {
   }
 
   claim before titration.run(_) { Rack.load.calls.size == titration.run.calls.size + 1 }
+
+  // Every portion gets the same pre-dose.
+  claim before titration.run(given) { given == predose }
 
   // Between portions the instrument is at rest, which is how a test expects to find it.
   claim before Rack.load(_) { is_at_rest() }
@@ -104,7 +108,7 @@ pub fn run(method: Method, weights: [Weight]) -> Series {
 
     Rack.load(position)
     started = Delay.now()
-    test = titration.run(none)
+    test = titration.run(predose)
     portions.push(Portion { weight, test, elapsed: Delay.now() - started })
 
     :end_point(steps) = test.outcome else return Series { portions, ending: :no_result }

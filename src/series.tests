@@ -14,11 +14,11 @@ fn samples(millimoles: [F64]) -> List<Sample> {
 }
 
 // Runs a series, and checks that no beaker was touched after the last portion that it reports.
-fn run_on(setup: Setup, blank: Blank = 0) -> Series {
+fn run_on(setup: Setup, blank: Blank = 0, predose: Predose? = none) -> Series {
   var bench = Bench.new(setup)
   series = with Plunger, Valve, Probe, Delay, Rack = edit bench {
     earlier = Rack.load.calls.size  // A test may run several series.
-    done = run(Method { blank }, setup.rack.map(_ => Weight(30)))
+    done = run(Method { blank }, setup.rack.map(_ => Weight(30)), predose)
     expect Rack.load.calls[earlier..].map(call => Int(call.args.position))
       == List.filled_by(done.portions.size, at => at)
     done
@@ -100,7 +100,7 @@ test "a breakdown, at any time, ends the series or leaves every result right" (
 
 test "each assay comes from its own portion's end point and weight" {
   var bench = Bench.new(Setup { rack: samples([0.05, 0.1]), probe_noise: 0.0 })
-  series = with Plunger, Valve, Probe, Delay, Rack = edit bench { run(Method {}, [6, 3]) }
+  series = with Plunger, Valve, Probe, Delay, Rack = edit bench { run(Method {}, [6, 3], none) }
   expect series.portions.map(portion => portion.test.outcome) == [:end_point(999), :end_point(2001)]
   :assayed(summary) = series.ending else panic("no assay")
   expect summary.assays.map(figure => "{figure}") == ["49.99", "200.27"]
@@ -139,4 +139,20 @@ test "the weakest titrant and the heaviest portions don't get a working probe ca
   rack = samples([0.1]) + [Sample { acid, millimoles, factor: 0.9, blank_ml: 1.0 }]
   series = run_on(Setup { rack, probe_lag: 1ms * lag, seed })
   expect series.portions.all(portion => portion.test.outcome != :fault(:stopped_responding))
+}
+
+test "every portion gets the same pre-dose, whatever the slack" (slack: Slack, seed: u8) {
+  setup = Setup { rack: samples([0.6, 0.57, 1.1]), slack, seed }
+  series = run_on(setup, predose: Predose { steps: 11_000 })
+  expect series.ending is :assayed(_)
+  for at, steps in [12_000, 11_400, 22_000] {
+    expect_end_point(series.portions[at], steps)
+    expect series.portions[at].test.record.doses[..2].map(dose => dose.to.steps) == [11_000, 11_010]
+  }
+}
+
+test "a portion that takes less than the pre-dose ends the series" {
+  series = run_on(Setup { rack: samples([0.6, 0.54, 0.6]) }, predose: Predose { steps: 11_000 })
+  expect series.ending == :no_result and series.portions.size == 2
+  expect series.portions[1].test.outcome == :fault(:no_clear_jump)
 }
