@@ -42,3 +42,6 @@ pub fn Figure.to_decimal<D: Decimal>(self) -> D? {
   if @places > D.places { return none }
   D.from_ratio(@units, scale(@places), :down)
 }
+
+// A Decimal's own reader would also take a sign, an exponent or too many zeros.
+pub fn read_decimal<D: Decimal>(text: Str) -> D? { (try Figure.read(text)).to_decimal<D>() }

@@ -8,6 +8,7 @@ import ./assay { Limits, Method }
 import ./bench { Bench, Breakdown, Setup }
 import ./chemistry { Acid, Sample }
 import ./hardware { Delay, Plunger, Probe, Rack, Valve }
+import ./predose { Predose }
 import ./report
 import ./series { Ending }
 import ./series_options { GivenBlank, GivenFactor, GivenRange, GivenRsd, Purities, Weights }
@@ -24,6 +25,7 @@ type Wait = Duration where it >= 0s, "can't be negative"
 data Options {
   acid: Acid = :acetic,  // what the sample is
   millimoles: Millimoles?,  // how much of it there is (1.25 by default)
+  predose: Predose?,  // pour 0.1 to 90 mL as the first dose, stopping short of the end point
   slack: Size = 37,  // the play in the syringe's gears
   probe_slope: Percent = 98.5,  // the probe's sensitivity, against the ideal
   probe_offset: Offset = 6.0,  // its reading at pH 7
@@ -49,6 +51,7 @@ data Options {
 
 Options is cli.Cli {
   acid as "--acid"
+  predose as "--predose ML"
   slack as "--slack STEPS"
   probe_slope as "--probe-slope PERCENT"
   probe_offset as "--probe-offset MV"
@@ -133,6 +136,11 @@ fn main() -> u8 {
     }
   }
 
+  // Each test gets the pre-dose that was asked for, and none otherwise.
+  claim before titration.run(given) {
+    any read_options() returned options { given == options.predose }
+  }
+
   // For one test, it prints that test's report and nothing else, and exits with its outcome.
   claim before report.render(shown, _) { titration.run returned shown }
   claim titration.run never called
@@ -172,7 +180,7 @@ fn main() -> u8 {
   if options.weights is some(listed) {
     method = options.method()
     done = with Plunger, Valve, Probe, Delay, Rack = edit bench {
-      series.run(method, listed.each, none)
+      series.run(method, listed.each, options.predose)
     }
 
     return print_report(
@@ -181,7 +189,7 @@ fn main() -> u8 {
     )
   }
 
-  test = with Plunger, Valve, Probe, Delay = edit bench { titration.run(none) }
+  test = with Plunger, Valve, Probe, Delay = edit bench { titration.run(options.predose) }
   code: u8 = match test.outcome {
     :end_point(_) => 0
     :fault(_) => 1

@@ -515,3 +515,34 @@ test "the first portion's report is a single test's, between empty lines" with s
       .starts_with("Portion 1 of 1: 60.05 mg\n\n{single}\nMaterial:   acetic acid, 60.05 g/mol\n")
   })
 }
+
+test "a wrong pre-dose is named, and nothing runs" with scenarios {
+  with_tool(() => {
+    run = run_command("--predose {each("0.099", "11.5005")}")
+    expect run.exit_code == 2 and run.stdout == ""
+    expect run.stderr.contains("--predose") and run.stderr.contains("from 0.1 to 90")
+  })
+}
+
+test "the help describes the pre-dose" with scenarios {
+  with_tool(() => {
+    expect run_command("--help").stdout.contains("--predose ML           pour 0.1 to 90 mL")
+  })
+}
+
+test "a pre-dose past the end point isn't reported as the end point" with scenarios {
+  // The sample takes 12.5 mL, and reaches pH 11 at about 13.1 mL.
+  with_tool(() => {
+    run = run_command("--predose {each("12.52", "12.6", "13.5", "90")}")
+    expect run.exit_code == 1
+    expect run.stdout.ends_with("Fault:      the curve has no clear jump\nNo result.\n")
+  })
+}
+
+test "a pre-dose doesn't make up for a weak batch" with scenarios {
+  // A pure portion would take 12.49 mL, and these take 12.37 mL.
+  with_tool(() => {
+    run = run_command("--weights 75,75 --purity 99 --limits 99.5,100.5 --predose 12.45")
+    expect run.exit_code == 1 and run.stdout.ends_with("No assay: portion 1 has no result.\n")
+  })
+}

@@ -1,6 +1,6 @@
 // Reads the values of the options for a series.
 import ./assay { Blank, Factor, Milligrams, Percent, Range, Ratio, Weight }
-import ./figure { Figure }
+import ./figure { Figure, read_decimal }
 import ./volume { Milliliters }
 
 pub data Weights { each: List<Weight> } where 1 <= each.size <= 6
@@ -9,9 +9,6 @@ pub data GivenFactor { value: Factor }
 pub data GivenBlank { value: Blank }
 pub data GivenRange { value: Range }
 pub data GivenRsd { value: Percent }
-
-// A Decimal's own reader would also take a sign, an exponent or too many zeros.
-fn read_decimal<D: Decimal>(text: Str) -> D? { (try Figure.read(text)).to_decimal<D>() }
 
 pub Weights is Shown, FromText {
   misfit = "must be one to six weights, each from 1 to 10000 with up to two decimals"
