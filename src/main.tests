@@ -546,3 +546,146 @@ test "a pre-dose doesn't make up for a weak batch" with scenarios {
     expect run.exit_code == 1 and run.stdout.ends_with("No assay: portion 1 has no result.\n")
   })
 }
+
+// Checks a report but for its plots and its rows from the fifth on, for a probe with no noise.
+fn expect_outline(arguments: Str, exit_code: Int, outline: Str) {
+  with_tool(() => {
+    run = run_command("--probe-noise 0 {arguments}")
+    sections = run.stdout.split_text("\n\n").filter(section => not section.starts_with("pH"))
+    lines = sections.flat_map(section => {
+      every_line = section.lines()
+      if section.starts_with("total") { copy every_line.first_items(5) } else { every_line }
+    })
+
+    expect run.exit_code == exit_code and run.stderr == ""
+    expect lines.join("\n") == outline
+  })
+}
+
+test "a pre-dose of 11.5 mL brings the usual test under 9 minutes" with scenarios {
+  expect_outline("--predose 11.5", exit_code: 0, """
+    Probe:      slope 98.4%, offset 6.1 mV
+    total mL   dose mL       pH
+      0.0000              3.187
+     11.5000   11.5000    5.819
+     11.5050    0.0050    5.822
+     11.5150    0.0100    5.827
+    Delivered:  13.1605 mL (26321 steps)
+    Fills:      3, with 111 steps of slack taken up
+    Time:       8 min 37 s
+    Faults:     none
+    End point:  12.4995 mL (24999 steps)
+    """)
+}
+
+test "a pre-dose can have three decimals, and needs no refill" with scenarios {
+  expect_outline("--acid hydrochloric --millimoles 0.3 --predose 2.125", exit_code: 0, """
+    Probe:      slope 98.4%, offset 6.1 mV
+    total mL   dose mL       pH
+      0.0000              2.222
+      2.1250    2.1250    2.773
+      2.1300    0.0050    2.775
+      2.1400    0.0100    2.781
+    Delivered:  3.6205 mL (7241 steps)
+    Fills:      1, with 37 steps of slack taken up
+    Time:       7 min 50 s
+    Faults:     none
+    End point:  2.9980 mL (5996 steps)
+    """)
+}
+
+test "a series with a pre-dose passes" with scenarios {
+  arguments = "--acid citric --weights 80.12,79.6 --purity 99.8 --blank 0.05 "
+    + "--limits 99.5,100.5 --predose 11.5"
+  expect_outline(arguments, exit_code: 0, """
+    Portion 1 of 2: 80.12 mg
+    Probe:      slope 98.4%, offset 6.1 mV
+    total mL   dose mL       pH
+      0.0000              2.654
+     11.5000   11.5000    6.887
+     11.5050    0.0050    6.888
+     11.5150    0.0100    6.895
+    Delivered:  13.2160 mL (26432 steps)
+    Fills:      3, with 111 steps of slack taken up
+    Time:       8 min 28 s
+    Faults:     none
+    End point:  12.5355 mL (25071 steps)
+    Portion 2 of 2: 79.60 mg
+    Probe:      slope 98.4%, offset 6.0 mV
+    total mL   dose mL       pH
+      0.0000              2.655
+     11.5000   11.5000    6.928
+     11.5050    0.0050    6.930
+     11.5150    0.0100    6.937
+    Delivered:  13.2080 mL (26416 steps)
+    Fills:      3, with 111 steps of slack taken up
+    Time:       8 min 17 s
+    Faults:     none
+    End point:  12.4550 mL (24910 steps)
+    Material:   citric acid, 192.12 g/mol
+    Titrant:    factor 1.0000, blank 0.0500 mL
+    Assay 1:    99.8%
+    Assay 2:    99.8%
+    Mean:       99.8%
+    RSD:        0.00%
+    Limits:     99.5% to 100.5%, RSD at most 0.50%
+    Verdict:    PASS
+    """)
+}
+
+test "the largest pre-dose counts none of its refills or slack" with scenarios {
+  arguments = "--acid tartaric --millimoles 4.7 --slack 120 --predose 90"
+  expect_outline(arguments, exit_code: 0, """
+    Probe:      slope 98.4%, offset 6.1 mV
+    total mL   dose mL       pH
+      0.0000              2.024
+     90.0000   90.0000    5.375
+     90.0050    0.0050    5.375
+     90.0150    0.0100    5.376
+    Delivered:  95.6285 mL (191257 steps)
+    Fills:      20, with 2400 steps of slack taken up
+    Time:       15 min 59 s
+    Faults:     none
+    End point:  94.0000 mL (188000 steps)
+    """)
+}
+
+test "a valve that jams in a pre-dose leaves no row for it, and its steps in the total"
+    with scenarios {
+  expect_outline("--predose 11.5 --break valve --break-at 82s", exit_code: 1, """
+    Probe:      slope 98.4%, offset 6.1 mV
+    total mL   dose mL       pH
+      0.0000              3.187
+    Delivered:  9.9990 mL (19998 steps)
+    Fills:      2, with 74 steps of slack taken up
+    Time:       1 min 30 s
+    Fault:      the valve stuck while turning to the bottle
+    No result.
+    """)
+}
+
+test "a probe that fails calibration gets no pre-dose" with scenarios {
+  expect_outline("--predose 11.5 --probe-slope 90", exit_code: 1, """
+    Delivered:  0.0000 mL (0 steps)
+    Fills:      0, with 0 steps of slack taken up
+    Time:       0 min 30 s
+    Fault:      the probe failed calibration: its slope is 89.9%, and must be 95% to 105%
+    No result.
+    """)
+}
+
+test "a pre-dose is one point of the plot" with scenarios {
+  with_tool(() => {
+    expect run_command("--predose 11.5 --probe-noise 0").stdout.contains("""
+       6 |                                                        ***  :
+         |                                                             :
+       5 |                                                             :
+         |                                                             :
+       4 |                                                             :
+         |                                                             :
+       3 |*                                                            :
+         +-----------------------------------------------------------------
+          0                                                      13.1605 mL
+      """)
+  })
+}

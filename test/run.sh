@@ -41,3 +41,9 @@ expect 0 'Verdict:    PASS' --acid citric --weights $weights --purity 6.8 --fact
   --limits 6.80,6.80 --max-rsd 0 --slack 200
 expect 4 'FAIL: assay 6' --weights $weights --purity 5,5,5,5,5,4.99 --limits 5.00,5.00
 expect 1 'No assay: portion 1 has no result.' --weights $weights --purity 110 --factor 0.9
+
+# The largest pre-dose, through the loosest gears, in one test and in the longest series.
+expect 0 'End point:  98.0000 mL' --millimoles 9.8 --slack 200 --predose 90
+expect 0 'Verdict:    PASS' --acid citric --weights $weights --purity 6.8 --factor 1.1 --blank 1 \
+  --limits 6.80,6.80 --max-rsd 0 --slack 200 --predose 90
+expect 1 'Delivered:  100.0000 mL (200000 steps)' --acid citric --millimoles 500 --predose 90
