@@ -224,6 +224,13 @@ pub fn Burette.check_last_syringe(self) {
       and after draw_until_full() returned _ { Plunger.pull.calls.size == Plunger.push.calls.size }
   }
 
+  // It leaves the valve at the bottle, and the plunger at the full mark.
+  claim if succeeds and @fills > 0 {
+    is_seated_at(:bottle)
+      and (last Plunger.is_full returned true)
+      and after Plunger.pull() returned _ { Plunger.is_full called }
+  }
+
   if @fills > 0 { @return_to_full() }
 }
 

@@ -165,6 +165,11 @@ pub fn run(predose: Predose?) -> Test {
   // Each dose on the curve has the size that the method gives it.
   claim is_sized_by_method(result.record.doses, predose)
 
+  // A pre-dose is never cut short to fit, or split by a reading. Its point counts from the start.
+  claim if predose is some(given) and result.record.doses.first() is some(first) {
+    first.from.steps == 0 and first.to.steps == given.steps
+  }
+
   // Each dose follows a fresh reading below pH 11.
   claim before Burette.dispense(_, _) {
     last measure returned latest and latest.ph < 11 and latest.steps == steps_into_sample()
@@ -235,6 +240,18 @@ pub fn run(predose: Predose?) -> Test {
     is_end_point_of(result.record.doses, steps, predose)
   }
 
+  // The pre-dose's own volume can't pass for the result, which is at least 0.005 mL beyond it.
+  claim if predose is some(given) and result.outcome is :end_point(steps) {
+    steps >= given.steps + 10
+  }
+
+  // Nor can the tail of a jump that it passed, where no dose is steeper than the first.
+  claim if predose is not none and result.outcome is :end_point(_) {
+    any later in result.record.doses[2..] {
+      not is_at_least_as_steep(result.record.doses[1], later)
+    }
+  }
+
   var record = Record {}
   trace_curve(edit record, predose) catch fault { return Test { record, outcome: :fault(fault) } }
   jump = curve.find_jump(record.doses, has_predose: predose is not none)
@@ -245,14 +262,28 @@ pub fn run(predose: Predose?) -> Test {
   prove is_every_syringe_confirmed()
 
   steps = jump.steepest_point()
+  prove every at in 2..record.doses.size {
+    record.doses[1].to.steps <= record.doses[at].from.steps
+  } by {
+    totals_grow(record, 1, at)
+  }
+
   if steps < min_end_point { return Test { record, outcome: :fault(:too_little_sample) } }
   Test { record, outcome: :end_point(steps) }
+}
+
+proof fn totals_grow(record: Record, earlier: Int, later: Int) {
+  require record.is_unbroken(), 0 <= earlier < later < record.doses.size
+  claim record.doses[earlier].to.steps <= record.doses[later].from.steps
+
+  if earlier + 1 < later { totals_grow(record, earlier, later - 1) }
 }
 
 fn trace_curve(edit record: Record, predose: Predose?) {
   proved require record == Record {}
   claim record.readings() == readings_taken() and record.is_unbroken()
   claim is_sized_by_method(record.doses, predose)
+  claim if record.start is some(start) { start.steps == 0 }
   claim if fails fault { has_met(fault, record.doses) } else { has_reached_final_ph() }
   claim every at in 0..record.doses.size - 1 { not is_unresponsive_at(record.doses, at) }
   claim if ends_unresponsive(record.doses) {
