@@ -547,6 +547,47 @@ test "a pre-dose doesn't make up for a weak batch" with scenarios {
   })
 }
 
+test "a slow, noisy probe doesn't pass a weak batch after a pre-dose" with scenarios {
+  // The portion takes 4.65 mL.
+  with_tool(() => {
+    run = run_command(
+      "--acid lactic --weights 45 --purity 93 --limits 98.0,102.0 --predose 4.89 "
+        + "--probe-lag 6.3s --probe-noise 0.13 --seed 6526"
+    )
+    expect run.exit_code == 1 and run.stdout.ends_with("No assay: portion 1 has no result.\n")
+  })
+}
+
+test "a slow, noisy probe gives no result after a pre-dose past the end point" with scenarios {
+  // These take 30, 12.5, 10 and 20 mL.
+  (acid, millimoles, predose, lag, noise, seed) = each(
+    ("citric", "1", "30.06", "6.6s", "0.13", 5035),
+    ("acetic", "1.25", "12.625", "6.5s", "0.128", 68),
+    ("hydrochloric", "1", "10.231", "5.2s", "0.137", 2676),
+    ("tartaric", "1", "20.399", "7.3s", "0.125", 6773),
+  )
+
+  with_tool(() => {
+    run = run_command(
+      "--acid {acid} --millimoles {millimoles} --predose {predose} "
+        + "--probe-lag {lag} --probe-noise {noise} --seed {seed}"
+    )
+    expect run.exit_code == 1 and run.stdout.ends_with("No result.\n")
+  })
+}
+
+test "a slow, noisy probe gives boric acid no result after a pre-dose" with scenarios {
+  arguments = each(
+    "--millimoles 0.3 --predose 2.801 --probe-lag 7.6s --probe-noise 0.084 --seed 1478",
+    "--weights 18.55 --predose 2.694 --probe-lag 8s --probe-noise 0.121 --seed 3758",
+  )
+
+  with_tool(() => {
+    run = run_command("--acid boric {arguments}")
+    expect run.exit_code == 1 and run.stdout.contains("\nNo result.\n")
+  })
+}
+
 // Checks a report but for its plots and its rows from the fifth on, for a probe with no noise.
 fn expect_outline(arguments: Str, exit_code: Int, outline: Str) {
   with_tool(() => {
