@@ -252,6 +252,11 @@ pub fn run(predose: Predose?) -> Test {
     }
   }
 
+  // A sample that read pH 9 or more just after its pre-dose has no result, whatever followed.
+  claim if predose is not none and result.outcome is :end_point(_) {
+    result.record.readings().get(1) is some(after) and after.ph < 9
+  }
+
   var record = Record {}
   trace_curve(edit record, predose) catch fault { return Test { record, outcome: :fault(fault) } }
   jump = curve.find_jump(record.doses, has_predose: predose is not none)

@@ -1,6 +1,6 @@
 import ./bench { Bench, Breakdown, Setup }
 import ./chemistry { Acid, Sample }
-import ./hardware { Delay }
+import ./hardware { Delay, Microvolts, Vessel }
 
 const steps_per_micromole = 20  // At 0.1 mol/L.
 
@@ -15,6 +15,8 @@ type Excess = Int where 11 <= it <= 500  // More millimoles than the beaker has 
 type Lag = Int where 0 <= it <= 8000  // Milliseconds.
 type Noise = Int where 0 <= it <= 120  // Microvolts.
 type Margin = Int where 200 <= it <= 12_000  // Steps.
+type Overshoot = Int where 1 <= it <= 1000  // Steps.
+type Share = Int where 1 <= it <= 120  // Percent.
 
 // How many molecules of titrant it takes to neutralize one of the acid.
 table Titratable | acid: Acid    | protons: Int {
@@ -347,6 +349,51 @@ test "a pre-dose doesn't give boric acid a jump" (
   more = Sample { ..sample, millimoles: sample.millimoles + F64(micromoles) / 1000.0 }
   test = run_on(Setup { sample: each(sample, more), seed }, predose)
   expect test.outcome is :fault(:no_clear_jump | :beaker_full)
+}
+
+// Wraps a probe that has no lag or noise. One reading, counting from the one after the pre-dose, is
+// taken before the probe has caught up: it's 0.02 pH behind, but never behind the one before. A
+// slow, noisy probe does that too seldom for a test to find.
+type LateProbe { late: Int, reads: Int = 0, previous: Microvolts = 0 }
+
+LateProbe is Probe {
+  forward dip
+
+  fn read(edit self) -> Microvolts {
+    reading = @reads / 30 - 3  // The two buffers and the sample are read before the pre-dose.
+    @reads += 1
+    if reading == @late { return min(Probe.read() + 1200, @previous) }
+    @previous = Probe.read()
+    @previous
+  }
+}
+
+// Runs a test for each of the first few readings after the pre-dose, with that one late.
+fn run_with_late_reading(sample: Sample, predose: Predose) -> Test {
+  var bench = Bench.new(Setup { sample, probe_lag: 0s, probe_noise: 0.0 })
+  with Plunger, Valve, Probe, Delay = edit bench {
+    with Probe = LateProbe { late: each(0..4) } { run(predose) }
+  }
+}
+
+test "a late reading gives no result after a pre-dose that passes the end point" (
+  kind: Titratable,
+  predose: Predose,
+  overshoot: Overshoot,
+) {
+  sample = kind.needing(max(predose.steps - overshoot, 0))
+  expect run_with_late_reading(sample, predose).outcome == :fault(:no_clear_jump)
+}
+
+test "a late reading gives boric acid no result, wherever the pre-dose stops" (
+  micromoles: Micromoles,
+  percent: Share,
+) {
+  // Its curve is most like a jump just before its end point, so that's always tried too.
+  steps = micromoles * steps_per_micromole * each(percent, 95) / 100
+  sample = Sample { acid: :boric, millimoles: F64(micromoles) / 1000.0 }
+  test = run_with_late_reading(sample, Predose { steps: max(steps, 200) })
+  expect test.outcome == :fault(:no_clear_jump)
 }
 
 test "a breakdown during a pre-dose gives its fault, and every step so far is counted" {
