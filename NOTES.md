@@ -29,14 +29,17 @@
 15. Every step of the pre-dose that goes into my sample is counted, and none of its refills or slack.
 16. A pre-dose that passes the end point gives me no result.
 17. Without `--predose`, nothing about a pre-dose affects my report.
+18. I never get a result if my sample read pH 9 or more just after its pre-dose.
+19. With the usual probe, a pre-dose that stops at least 0.1 mL short doesn't cost me my result.
 
 ## Other rules
 - A jump is clear if its dose raised the pH, was at most 0.05 mL, and has a dose that's under half as
   steep somewhere on each side. So plain water and boric acid give no result. It needs no least
   height.
-- After a pre-dose, a clear jump also needs a dose between the two that would be no steeper than the
-  jump even if it had risen 0.02 pH more. So a pre-dose that stops just short of the end point can
-  give no result too. The test still runs to pH 11 and makes its last check.
+- After a pre-dose, a clear jump also needs the reading just after it to be under pH 9.000, and a
+  dose between the two that would be no steeper than the jump even if it had risen 0.02 pH more. So
+  a pre-dose that stops just short of the end point can give no result too. The test still runs to
+  pH 11 and makes its last check, and any other fault comes first.
 - The interpolated end point is rounded down to a whole step.
 - Of several equally steep doses, the first is the jump. An acid with several protons has one end
   point, at its steepest jump.

@@ -16,6 +16,10 @@ const max_end_dose = 100
 // up with a pre-dose has been seen to put one out by about half as much.
 const rise_error: Ph = 0.02
 
+// A pre-dose that reaches this pH has passed the jump, or is in an acid that has none. One that
+// stops 0.1 mL short leaves at most about pH 8.84, in the most citric acid.
+const past_jump_ph: Ph = 9
+
 // A working probe's pH moves by at least this much in 5 mL. Even in the most acid that a sample can
 // hold, the titrant moves it by about three times that.
 pub const min_response: Ph = 0.005
@@ -142,14 +146,15 @@ spec fn is_surely_flatter(dose: Dose, peak: Dose) -> Bool {
 }
 
 // The steepest dose is at this position. It raised the pH, was at most 0.05 mL, and has a dose
-// that's under half as steep somewhere on each side. If the first dose is a pre-dose, one between
-// that and the steepest is surely flatter.
+// that's under half as steep somewhere on each side. If the first dose is a pre-dose, it ended
+// below pH 9, and a dose between that and the steepest is surely flatter.
 pub spec fn has_clear_jump_at(doses: [Dose], at: Int, has_predose: Bool) -> Bool {
   is_first_steepest(doses, at)
     and height(doses[at]) > 0
     and width(doses[at]) <= 100
     and (any dose in doses[..at] { is_much_flatter(dose, doses[at]) })
     and (any dose in doses[at + 1..] { is_much_flatter(dose, doses[at]) })
+    and (not has_predose or doses[0].to.ph.units < 9000)
     and (not has_predose or any earlier in 1..at { is_surely_flatter(doses[earlier], doses[at]) })
 }
 
@@ -158,7 +163,8 @@ pub spec fn has_clear_jump_at(doses: [Dose], at: Int, has_predose: Bool) -> Bool
 // that lurches during a large dose says little about the sample.
 //
 // A pre-dose is flat on average even if the jump was inside it, and the steepest dose is then only
-// the jump's tail. So the curve has to be seen to steepen after a pre-dose.
+// the jump's tail. So the curve has to be seen to steepen after a pre-dose. A late reading can make
+// a tail seem to, so the pre-dose also has to end below pH 9.
 pub fn find_jump(doses: [Dose], has_predose: Bool = false) -> Jump? {
   claim if result is some(jump) {
     doses.has(jump.peak) and every other in doses { is_at_least_as_steep(jump.peak, other) }
@@ -185,6 +191,7 @@ pub fn find_jump(doses: [Dose], has_predose: Bool = false) -> Jump? {
     and peak.steps() <= max_end_dose
     and doses[..at].any(dose => dose.is_under_half_as_steep(peak))
     and doses[at + 1..].any(dose => dose.is_under_half_as_steep(peak))
+    and (not has_predose or doses[0].to.ph < past_jump_ph)
     and (not has_predose or doses[1..at].any(dose => dose.is_flatter_beyond_error(peak)))
   if is_clear { Jump { before: doses[at - 1], peak, after: doses[at + 1] } } else { none }
 }

@@ -64,11 +64,11 @@ test "a jump inside a dose of more than 0.05 mL isn't located" {
 }
 
 test "the tail of a jump that was inside the pre-dose isn't a jump" {
-  expect end_point([(25_200, 7000), (10, 21), (20, 39), (1000, 700)], has_predose: true) is none
+  expect end_point([(25_200, 5900), (10, 21), (20, 39), (1000, 700)], has_predose: true) is none
 }
 
 test "nor is it if a slow probe makes the second dose of that tail look the steepest" {
-  expect end_point([(8334, 7590), (10, 4), (20, 30), (400, 200)], has_predose: true) is none
+  expect end_point([(8334, 5900), (10, 4), (20, 30), (400, 200)], has_predose: true) is none
 }
 
 test "after a pre-dose, the curve has to steepen by 0.02 pH in a dose" {
@@ -81,8 +81,18 @@ test "any dose between the pre-dose and the jump can show that, and no later one
   expect end_point([(1000, 100), (10, 490), (10, 500), (10, 400), (10, 0)], true) is none
 }
 
+test "a pre-dose that ends at pH 9 or more leaves no jump, however clear the rest looks" {
+  rest = [(10, 10), (10, 1000), (10, 10)]
+  expect end_point([(1000, 5999)] + rest, has_predose: true) == 1015
+  expect end_point([(1000, each(6000, 6001, 7999))] + rest, has_predose: true) is none
+}
+
+test "a first dose that isn't a pre-dose can end at pH 9" {
+  expect end_point([(1000, 6000), (10, 10), (10, 1000), (10, 10)]) == 1015
+}
+
 test "a pre-dose that's the steepest dose leaves no jump" {
-  expect end_point([(200, 6000), (10, 10), (10, 200), (10, 10)], has_predose: true) is none
+  expect end_point([(200, 5900), (10, 10), (10, 200), (10, 10)], has_predose: true) is none
 }
 
 test "a probe has stopped responding if it moves by under 0.005 in 5 mL, either way" {

@@ -304,6 +304,25 @@ test "a pre-dose that stops 0.1 mL short or more leaves the end point where the 
   expect_end_point(run_on(Setup { sample: kind.needing(steps), slack, seed }, predose), steps)
 }
 
+test "the highest reading that a pre-dose 0.1 mL short can leave still gets a result" (seed: u8) {
+  test = run_on(Setup { sample: citric_needing(180_200), seed }, Predose { steps: 180_000 })
+  expect test.record.doses[0].to.ph > 8.8
+  expect_end_point(test, 180_200)
+}
+
+test "a pre-dose that ends at pH 9 changes only the outcome" {
+  rest: List<Ph> = [9.01, 10.5, 10.51, 11]
+  below = run_reading([Ph(3), 8.999] + rest, Predose { steps: 2000 })
+  at_9 = run_reading([Ph(3), 9] + rest, Predose { steps: 2000 })
+  expect below.outcome is :end_point(_) and at_9.outcome == :fault(:no_clear_jump)
+  expect at_9.record.doses.size == 5 and at_9.record.burette == below.record.burette
+}
+
+test "the last check's fault comes before a pre-dose that passed the end point" {
+  test = run_on(Setup { breakdown: :slip, breaks_at: 90s }, Predose { steps: 25_400 })
+  expect test.record.doses[0].to.ph >= 9 and test.outcome == :fault(:lost_steps(100))
+}
+
 test "a pre-dose that stops nearer than that gives the right result or none" (
   kind: Titratable,
   predose: Predose,
