@@ -1,11 +1,7 @@
 # Notes
 
 ## Open questions
-- The pre-dose ticket doesn't say what happens when the pre-dose reaches the end point. Taken like
-  any other dose, it would pass for the flat side of a jump, and `--predose 12.6` would report
-  12.604 mL for a sample that takes 12.5. That breaks rule 5, and could pass a weak batch, so such a
-  test has no result (rule 16). Its fault is the existing "the curve has no clear jump". Should the
-  fault name the pre-dose?
+None.
 
 ## Rules that must always hold
 1. The reported volume counts exactly the steps that pushed liquid into my sample, and no slack or
@@ -40,6 +36,7 @@
   dose between the two that would be no steeper than the jump even if it had risen 0.02 pH more. So
   a pre-dose that stops just short of the end point can give no result too. The test still runs to
   pH 11 and makes its last check, and any other fault comes first.
+- Whatever the reason that a curve has no clear jump, the fault names the pre-dose if one was poured.
 - The interpolated end point is rounded down to a whole step.
 - Of several equally steep doses, the first is the jump. An acid with several protons has one end
   point, at its steepest jump.
@@ -47,7 +44,8 @@
 - The last dose is cut short to fit the beaker's 100 mL. A reading that's still below pH 11 then is a
   fault, even if the jump has passed. It names both causes: too much acid, or a probe that's stuck.
 - A probe that has stopped responding is the fault even if that reading also finds the beaker full.
-- A sample that starts at pH 11 gets no fill and no pre-dose, so it has no last check.
+- A sample that starts at pH 11 gets no fill and no pre-dose, so it has no last check, and its
+  fault doesn't name the pre-dose.
 - A probe that has stopped responding isn't noticed until the whole pre-dose is in.
 - Gears with more than 200 steps of slack are a fault. So is a valve that takes 3 s to turn, a plunger
   that isn't full after two strokes' worth of pulling, and a sample that reads outside pH 0 to 14.

@@ -14,4 +14,5 @@ pub type Fault =
   | stopped_responding
   | beaker_full
   | no_clear_jump
+  | no_jump_after_predose
   | too_little_sample

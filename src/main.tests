@@ -535,7 +535,11 @@ test "a pre-dose past the end point isn't reported as the end point" with scenar
   with_tool(() => {
     run = run_command("--predose {each("12.52", "12.6", "13.5", "90")}")
     expect run.exit_code == 1
-    expect run.stdout.ends_with("Fault:      the curve has no clear jump\nNo result.\n")
+    expect run.stdout.ends_with("""
+      Fault:      the curve has no clear jump after the pre-dose: use a smaller one, or none
+      No result.
+
+      """)
   })
 }
 

@@ -106,6 +106,8 @@ fn describe_fault(fault: Fault) -> Text {
     :beaker_full => "the probe still read below pH {final_ph.to_int(:down)} after {beaker_room / steps_per_ml} mL, "
       + "which fills the beaker: there's too much acid, or the probe has stopped responding"
     :no_clear_jump => "the curve has no clear jump"
+    :no_jump_after_predose =>
+      "the curve has no clear jump after the pre-dose: use a smaller one, or none"
     :too_little_sample =>
       "the end point is under {volume_of(min_end_point).text().without_trailing_zeros()} mL, "
         + "which is too little to measure: use more sample"

@@ -154,5 +154,5 @@ test "every portion gets the same pre-dose, whatever the slack" (slack: Slack, s
 test "a portion that takes less than the pre-dose ends the series" {
   series = run_on(Setup { rack: samples([0.6, 0.54, 0.6]) }, predose: Predose { steps: 11_000 })
   expect series.ending == :no_result and series.portions.size == 2
-  expect series.portions[1].test.outcome == :fault(:no_clear_jump)
+  expect series.portions[1].test.outcome == :fault(:no_jump_after_predose)
 }

@@ -179,7 +179,7 @@ pub fn run(predose: Predose?) -> Test {
   claim if result.outcome is :end_point(_) { has_reached_final_ph() }
   claim if result.outcome is :fault(fault) {
     has_met(fault, result.record.doses)
-      or (fault is :no_clear_jump
+      or ((fault is :no_clear_jump | :no_jump_after_predose)
         and has_reached_final_ph()
         and every at in 0..result.record.doses.size {
           not has_clear_jump_at(result.record.doses, at, predose is not none)
@@ -187,6 +187,12 @@ pub fn run(predose: Predose?) -> Test {
       or (fault is :too_little_sample
         and has_reached_final_ph()
         and any steps in 0..200 { is_end_point_of(result.record.doses, steps, predose) })
+  }
+
+  // A curve with no clear jump is blamed on the pre-dose just when one was poured.
+  claim if result.outcome is :fault(:no_clear_jump | :no_jump_after_predose) {
+    (result.outcome is :fault(:no_jump_after_predose))
+      == (predose is not none and steps_into_sample() > 0)
   }
 
   // The curve never goes on past a reading that shows that the probe has stopped responding.
@@ -259,8 +265,13 @@ pub fn run(predose: Predose?) -> Test {
 
   var record = Record {}
   trace_curve(edit record, predose) catch fault { return Test { record, outcome: :fault(fault) } }
-  jump = curve.find_jump(record.doses, has_predose: predose is not none)
-    else return Test { record, outcome: :fault(:no_clear_jump) }
+
+  // A sample that starts at pH 11 doesn't get its pre-dose.
+  has_predose = predose is not none and not record.doses.is_empty()
+  jump = curve.find_jump(record.doses, has_predose) else {
+    fault: Fault = if has_predose { :no_jump_after_predose } else { :no_clear_jump }
+    return Test { record, outcome: :fault(fault) }
+  }
 
   // Only a sample that got no dose skips the last check, and it has no jump.
   prove record.doses.size > 0

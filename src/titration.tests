@@ -289,8 +289,9 @@ test "a pre-dose refills only when the syringe is empty and more is wanted" {
   expect burette.delivered == steps and burette.fills == fills
 }
 
-test "a sample that starts at pH 11 gets no pre-dose" {
-  expect run_reading([11], Predose { steps: 200 }).record.burette == Burette.new()
+test "a sample that starts at pH 11 gets no pre-dose, so its fault doesn't name one" {
+  test = run_reading([11], Predose { steps: 200 })
+  expect test.record.burette == Burette.new() and test.outcome == :fault(:no_clear_jump)
 }
 
 test "a pre-dose that stops 0.1 mL short or more leaves the end point where the chemistry says" (
@@ -314,7 +315,7 @@ test "a pre-dose that ends at pH 9 changes only the outcome" {
   rest: List<Ph> = [9.01, 10.5, 10.51, 11]
   below = run_reading([Ph(3), 8.999] + rest, Predose { steps: 2000 })
   at_9 = run_reading([Ph(3), 9] + rest, Predose { steps: 2000 })
-  expect below.outcome is :end_point(_) and at_9.outcome == :fault(:no_clear_jump)
+  expect below.outcome is :end_point(_) and at_9.outcome == :fault(:no_jump_after_predose)
   expect at_9.record.doses.size == 5 and at_9.record.burette == below.record.burette
 }
 
@@ -330,7 +331,7 @@ test "a pre-dose that stops nearer than that gives the right result or none" (
 ) {
   steps = predose.steps + each(1, 8, 16, 40, 100)
   test = run_on(Setup { sample: kind.needing(steps), seed }, predose)
-  if test.outcome != :fault(:no_clear_jump) { expect_end_point(test, steps) }
+  if test.outcome != :fault(:no_jump_after_predose) { expect_end_point(test, steps) }
 }
 
 test "a pre-dose that passes the end point gives no result, however poor the probe" (
@@ -342,7 +343,7 @@ test "a pre-dose that passes the end point gives no result, however poor the pro
 ) {
   sample = kind.needing(max(predose.steps - each(1, 30, 200, 1000), 0))
   setup = Setup { sample, probe_lag: 1ms * lag, probe_noise: F64(noise) / 1000.0, seed }
-  expect run_on(setup, predose).outcome is :fault(:no_clear_jump | :never_settled(_))
+  expect run_on(setup, predose).outcome is :fault(:no_jump_after_predose | :never_settled(_))
 }
 
 test "the most jump-like curves that have been found after a pre-dose give no result" {
@@ -355,7 +356,7 @@ test "the most jump-like curves that have been found after a pre-dose give no re
 
   setup = Setup { sample: Sample { acid, millimoles }, probe_lag: lag, probe_noise: noise, seed }
   test = run_on(setup, Predose { steps })
-  expect test.outcome == :fault(:no_clear_jump)
+  expect test.outcome == :fault(:no_jump_after_predose)
   expect curve.find_jump(test.record.doses, has_predose: false) is not none
 }
 
@@ -367,7 +368,7 @@ test "a pre-dose doesn't give boric acid a jump" (
   sample = Sample { acid: :boric, millimoles: F64(predose.steps) / 20_000.0 }
   more = Sample { ..sample, millimoles: sample.millimoles + F64(micromoles) / 1000.0 }
   test = run_on(Setup { sample: each(sample, more), seed }, predose)
-  expect test.outcome is :fault(:no_clear_jump | :beaker_full)
+  expect test.outcome is :fault(:no_jump_after_predose | :beaker_full)
 }
 
 // Wraps a probe that has no lag or noise. One reading, counting from the one after the pre-dose, is
@@ -401,7 +402,7 @@ test "a late reading gives no result after a pre-dose that passes the end point"
   overshoot: Overshoot,
 ) {
   sample = kind.needing(max(predose.steps - overshoot, 0))
-  expect run_with_late_reading(sample, predose).outcome == :fault(:no_clear_jump)
+  expect run_with_late_reading(sample, predose).outcome == :fault(:no_jump_after_predose)
 }
 
 test "a late reading gives boric acid no result, wherever the pre-dose stops" (
@@ -412,7 +413,7 @@ test "a late reading gives boric acid no result, wherever the pre-dose stops" (
   steps = micromoles * steps_per_micromole * each(percent, 95) / 100
   sample = Sample { acid: :boric, millimoles: F64(micromoles) / 1000.0 }
   test = run_with_late_reading(sample, Predose { steps: max(steps, 200) })
-  expect test.outcome == :fault(:no_clear_jump)
+  expect test.outcome == :fault(:no_jump_after_predose)
 }
 
 test "a breakdown during a pre-dose gives its fault, and every step so far is counted" {
