@@ -516,6 +516,14 @@ test "the first portion's report is a single test's, between empty lines" with s
   })
 }
 
+test "a tiny portion doesn't pass a weak batch" with scenarios {
+  with_tool(() => {
+    run = run_command("--acid hydrochloric --weights 1.14 --purity 98.5 --limits 99.0,101.0")
+    expect run.exit_code == 2 and run.stdout == ""
+    expect run.stderr.contains("a verdict needs at least 20 mg in each portion")
+  })
+}
+
 test "a wrong pre-dose is named, and nothing runs" with scenarios {
   with_tool(() => {
     run = run_command("--predose {each("0.099", "11.5005")}")
