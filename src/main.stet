@@ -160,6 +160,13 @@ fn main() -> u8 {
     }
   }
 
+  // No verdict is printed unless every portion weighed at least 20 mg.
+  claim before series_report.render(_, shown, _) {
+    if shown.ending is :assayed(summary) and summary.verdict is not none {
+      every portion in shown.portions { portion.weight >= 20 }
+    }
+  }
+
   claim series.run never called
     or if io.write_stdout failed _ {
       result == 3

@@ -1,8 +1,10 @@
 // These tests run the real main on a simulated machine.
 import server/scenarios { CommandResult, run_command, start_command }
+import ./assay { Milligrams }
 import ./volume { Milliliters }
 
 type Seconds = Int where 0 <= it <= 750
+type Light = Int where 100 <= it <= 4000  // Hundredths of a milligram.
 
 fn with_tool(scene: fn()) { scenarios.run(main, autostart: false, scene) }
 
@@ -521,6 +523,21 @@ test "a tiny portion doesn't pass a weak batch" with scenarios {
     run = run_command("--acid hydrochloric --weights 1.14 --purity 98.5 --limits 99.0,101.0")
     expect run.exit_code == 2 and run.stdout == ""
     expect run.stderr.contains("a verdict needs at least 20 mg in each portion")
+  })
+}
+
+test "a batch that's 0.15 points from a limit gets the right verdict or none" (
+  acid: Acid,
+  hundredths: Light,
+  seed: u8,
+) with scenarios {
+  (purity, verdict) = each(("98.85", "FAIL"), ("99.15", "PASS"), ("101.15", "FAIL"))
+  with_tool(() => {
+    run = run_command(
+      "--acid {acid.name} --weights {Milligrams.units(hundredths)} --purity {purity} "
+        + "--limits 99.00,101.00 --seed {seed}"
+    )
+    if run.stdout.contains("Verdict:") { expect run.stdout.contains("Verdict:    {verdict}") }
   })
 }
 
