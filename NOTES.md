@@ -27,6 +27,7 @@ None.
 17. Without `--predose`, nothing about a pre-dose affects my report.
 18. I never get a result if my sample read pH 9 or more just after its pre-dose.
 19. With the usual probe, a pre-dose that stops at least 0.1 mL short doesn't cost me my result.
+20. I never get a verdict unless every portion weighed at least 20 mg.
 
 ## Other rules
 - A jump is clear if its dose raised the pH, was at most 0.05 mL, and has a dose that's under half as

@@ -38,13 +38,15 @@ data Options {
   factor: GivenFactor?,  // the titrant is 0.1 mol/L times this (1 by default)
   blank: GivenBlank?,  // the titrant that the water alone takes (0 by default)
   purity: Purities?,  // the true percent of acid, in all portions or in each (100 by default)
-  limits: GivenRange?,  // give a verdict, with each assay held to these percents
+  limits: GivenRange?,  // give a verdict by these percents, on portions of at least 20 mg
   max_rsd: GivenRsd?,  // the highest RSD that passes (0.5 by default)
 }
   where breaks_at is none or breakdown is not none, "--break-at needs --break",
     weights is none or millimoles is none, "--weights can't be used with --millimoles",
     weights is not none or (factor is none and blank is none and purity is none and limits is none),
     "--factor, --blank, --purity and --limits need --weights",
+    if limits is not none and weights is some(listed) { listed.can_be_judged() } else { true },
+    "a verdict needs at least 20 mg in each portion",
     max_rsd is none or limits is not none, "--max-rsd needs --limits",
     if purity is some(given) and weights is some(listed) { given.fits(listed) } else { true },
     "--purity needs one figure, or one for each portion"

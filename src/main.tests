@@ -282,6 +282,10 @@ table Refusal    | arguments: Str                               | message: Str {
   fine_limits    | "--weights 80 --limits 99.500,100.500"       | "two at most"
   large_rsd      | "--weights 80 --limits 0,9 --max-rsd 100.01" | "from 0 to 100"
   fine_rsd       | "--weights 80 --limits 0,9 --max-rsd 0.501"  | "up to two decimals"
+  light_first    | "--weights 19.99,80 --limits 99,101"         | "a verdict needs at least 20 mg in each portion"
+  light_between  | "--limits 99,101 --weights 80,1,80"          | "a verdict needs at least 20 mg in each portion"
+  light_last     | "--weights 20,19.99 --limits 99.0,101.0"     | "a verdict needs at least 20 mg in each portion"
+  under_1_mg     | "--weights 80,0.99 --limits 99,101"          | "a verdict needs at least 20 mg in each portion"
 }
 
 test "a wrong option for a series is named, and nothing runs" with scenarios {
@@ -295,8 +299,8 @@ test "a wrong option for a series is named, and nothing runs" with scenarios {
 test "the ends of each range for a series are accepted" {
   words = each(
     "--weights 1,10000,1.00,10000.00,5,6 --purity 0,110,99.12345,1,2,3",
-    "--weights 1 --factor 0.9 --blank 0 --limits 0,0 --max-rsd 0",
-    "--weights 1 --factor 1.1000 --blank 1.0000 --limits 200.00,200.00 --max-rsd 100.00",
+    "--weights 20 --factor 0.9 --blank 0 --limits 0,0 --max-rsd 0",
+    "--weights 20.00,10000 --factor 1.1000 --blank 1.0000 --limits 200.00,200.00 --max-rsd 100.00",
   )
 
   expect cli.parse<Options>("titrate", words.words().list()) succeeds
@@ -305,11 +309,11 @@ test "the ends of each range for a series are accepted" {
 test "a series exits with its outcome, or with 3 if its report can't be written" with scenarios {
   (arguments, exit_code) = each(
     ("--weights 6", 0),
-    ("--weights 6 --limits 99,101", 0),
-    ("--weights 6 --limits 99,101 --purity 95", 4),
-    ("--weights 6,6 --limits 90,101 --purity 95,100", 4),
-    ("--weights 6,6 --limits 0,200 --purity 100,0", 1),
-    ("--weights 6,6 --limits 0,200 --purity 100,0 --blank 1", 1),
+    ("--weights 20 --limits 99,101", 0),
+    ("--weights 20 --limits 99,101 --purity 95", 4),
+    ("--weights 20,20 --limits 90,101 --purity 95,100", 4),
+    ("--weights 20,20 --limits 0,200 --purity 100,0", 1),
+    ("--weights 20,20 --limits 0,200 --purity 100,0 --blank 1", 1),
   )
 
   with_tool(() => {
@@ -523,6 +527,20 @@ test "a tiny portion doesn't pass a weak batch" with scenarios {
     run = run_command("--acid hydrochloric --weights 1.14 --purity 98.5 --limits 99.0,101.0")
     expect run.exit_code == 2 and run.stdout == ""
     expect run.stderr.contains("a verdict needs at least 20 mg in each portion")
+  })
+}
+
+test "the help gives the least weight for a verdict" with scenarios {
+  with_tool(() => {
+    lines = run_command("--help").stdout.lines()
+    expect lines.any(line => line.contains("--limits") and line.contains("20 mg"))
+  })
+}
+
+test "without limits, the lightest portion still gets an assay" with scenarios {
+  with_tool(() => {
+    run = run_command("--weights 1")
+    expect run.exit_code == 0 and run.stdout.contains("\nAssay 1:    ")
   })
 }
 

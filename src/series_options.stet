@@ -11,7 +11,8 @@ pub data GivenRange { value: Range }
 pub data GivenRsd { value: Percent }
 
 pub Weights is Shown, FromText {
-  misfit = "must be one to six weights, each from 1 to 10000 with up to two decimals"
+  misfit = "must be one to six weights, each from 1 to 10000 with up to two decimals, "
+    + "and a verdict needs at least 20 mg in each portion"
 
   fn text(self) -> Text { @each.map(weight => "{weight}").join(",") }
 
@@ -21,6 +22,9 @@ pub Weights is Shown, FromText {
     if 1 <= each.size <= 6 { Weights { each } } else { none }
   }
 }
+
+// A lighter portion takes so little titrant that its assay is too rough for a verdict.
+pub fn Weights.can_be_judged(self) -> Bool { @each.all(weight => weight >= 20) }
 
 pub Purities is Shown, FromText {
   misfit = "must be one or more figures from 0 to 110"
