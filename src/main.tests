@@ -594,17 +594,6 @@ test "a pre-dose doesn't make up for a weak batch" with scenarios {
   })
 }
 
-test "a slow, noisy probe doesn't pass a weak batch after a pre-dose" with scenarios {
-  // The portion takes 4.65 mL.
-  with_tool(() => {
-    run = run_command(
-      "--acid lactic --weights 45 --purity 93 --limits 98.0,102.0 --predose 4.89 "
-        + "--probe-lag 6.3s --probe-noise 0.13 --seed 6526"
-    )
-    expect run.exit_code == 1 and run.stdout.ends_with("No assay: portion 1 has no result.\n")
-  })
-}
-
 test "a slow, noisy probe gives no result after a pre-dose past the end point" with scenarios {
   // These take 30, 12.5, 10 and 20 mL.
   (acid, millimoles, predose, lag, noise, seed) = each(
@@ -635,7 +624,8 @@ test "a slow, noisy probe gives boric acid no result after a pre-dose" with scen
   })
 }
 
-// Checks a report but for its plots and its rows from the fifth on, for a probe with no noise.
+// Checks a report but for its plots and its rows from the fifth on. The probe has no noise, unless
+// the arguments give it some.
 fn expect_outline(arguments: Str, exit_code: Int, outline: Str) {
   with_tool(() => {
     run = run_command("--probe-noise 0 {arguments}")
@@ -776,4 +766,144 @@ test "a pre-dose is one point of the plot" with scenarios {
           0                                                      13.1605 mL
       """)
   })
+}
+
+test "a slow, noisy probe doesn't pass a weak batch after a pre-dose" with scenarios {
+  arguments = "--acid lactic --weights 45 --purity 93 --limits 98.0,102.0 --predose 4.89 "
+    + "--probe-lag 6.3s --probe-noise 0.13 --seed 6526"
+  expect_outline(arguments, exit_code: 1, """
+    Portion 1 of 1: 45.00 mg
+    Probe:      slope 98.3%, offset 6.0 mV
+    total mL   dose mL       pH
+      0.0000              2.969
+      4.8900    4.8900   10.649
+      4.8950    0.0050   10.659
+      4.9050    0.0100   10.662
+    Delivered:  5.2200 mL (10440 steps)
+    Fills:      2, with 74 steps of slack taken up
+    Time:       6 min 13 s
+    Fault:      the curve has no clear jump after the pre-dose: use a smaller one, or none
+    No result.
+    No assay: portion 1 has no result.
+    """)
+}
+
+test "that probe fails that batch if the pre-dose stops short" with scenarios {
+  arguments = "--acid lactic --weights 45 --purity 93 --limits 98.0,102.0 --predose 4.5 "
+    + "--probe-lag 6.3s --probe-noise 0.13 --seed 6526"
+  expect_outline(arguments, exit_code: 4, """
+    Portion 1 of 1: 45.00 mg
+    Probe:      slope 98.3%, offset 6.0 mV
+    total mL   dose mL       pH
+      0.0000              2.969
+      4.5000    4.5000    5.349
+      4.5050    0.0050    5.368
+      4.5150    0.0100    5.400
+    Delivered:  5.3115 mL (10623 steps)
+    Fills:      2, with 74 steps of slack taken up
+    Time:       20 min 7 s
+    Faults:     none
+    End point:  4.6450 mL (9290 steps)
+    Material:   lactic acid, 90.08 g/mol
+    Titrant:    factor 1.0000, blank 0.0000 mL
+    Assay 1:    93.0%
+    Limits:     98.0% to 102.0%, RSD at most 0.50%
+    Verdict:    FAIL: assay 1 is outside the limits
+    """)
+}
+
+test "a pre-dose that passes the end point still runs to pH 11 and its last check" with scenarios {
+  arguments = "--acid citric --millimoles 1 --predose 30.06 "
+    + "--probe-lag 6.6s --probe-noise 0.13 --seed 5035"
+  expect_outline(arguments, exit_code: 1, """
+    Probe:      slope 98.3%, offset 6.1 mV
+    total mL   dose mL       pH
+      0.0000              2.452
+     30.0600   30.0600    9.898
+     30.0650    0.0050    9.915
+     30.0750    0.0100    9.989
+    Delivered:  30.8965 mL (61793 steps)
+    Fills:      7, with 259 steps of slack taken up
+    Time:       11 min 32 s
+    Fault:      the curve has no clear jump after the pre-dose: use a smaller one, or none
+    No result.
+    """)
+}
+
+test "so does one that takes boric acid past pH 9" with scenarios {
+  arguments = "--acid boric --millimoles 0.3 --predose 2.801 "
+    + "--probe-lag 7.6s --probe-noise 0.084 --seed 1478"
+  expect_outline(arguments, exit_code: 1, """
+    Probe:      slope 98.3%, offset 6.3 mV
+    total mL   dose mL       pH
+      0.0000              5.738
+      2.8010    2.8010   10.220
+      2.8060    0.0050   10.228
+      2.8160    0.0100   10.241
+    Delivered:  3.5420 mL (7084 steps)
+    Fills:      1, with 37 steps of slack taken up
+    Time:       7 min 41 s
+    Fault:      the curve has no clear jump after the pre-dose: use a smaller one, or none
+    No result.
+    """)
+}
+
+test "a pre-dose that's too large for the first portion ends the series" with scenarios {
+  arguments =
+    "--acid citric --weights 160.12,159.6,161.05 --purity 95 --limits 99.5,100.5 " + "--predose 24"
+  expect_outline(arguments, exit_code: 1, """
+    Portion 1 of 3: 160.12 mg
+    Probe:      slope 98.4%, offset 6.1 mV
+    total mL   dose mL       pH
+      0.0000              2.509
+     24.0000   24.0000   10.524
+     24.0050    0.0050   10.533
+     24.0150    0.0100   10.549
+    Delivered:  24.5960 mL (49192 steps)
+    Fills:      5, with 185 steps of slack taken up
+    Time:       4 min 10 s
+    Fault:      the curve has no clear jump after the pre-dose: use a smaller one, or none
+    No result.
+    No assay: portion 1 has no result.
+    """)
+}
+
+test "a dead probe is named before a pre-dose that read pH 10" with scenarios {
+  arguments = "--predose 2 --break freeze --break-at 28s"
+  expect_outline(arguments, exit_code: 1, """
+    Probe:      slope 98.4%, offset 6.1 mV
+    total mL   dose mL       pH
+      0.0000             10.000
+      2.0000    2.0000   10.000
+      2.0050    0.0050   10.000
+      2.0150    0.0100   10.000
+    Delivered:  5.2750 mL (10550 steps)
+    Fills:      2, with 74 steps of slack taken up
+    Time:       1 min 39 s
+    Fault:      the probe has stopped responding: its pH moved by under 0.005 in 5 mL
+    No result.
+    """)
+}
+
+test "a portion of exactly 20 mg gets a verdict" with scenarios {
+  arguments = "--acid hydrochloric --weights 20 --purity 98.5 --limits 99.0,101.0"
+  expect_outline(arguments, exit_code: 4, """
+    Portion 1 of 1: 20.00 mg
+    Probe:      slope 98.4%, offset 6.1 mV
+    total mL   dose mL       pH
+      0.0000              1.966
+      0.0050    0.0050    1.965
+      0.0150    0.0100    1.966
+      0.0350    0.0200    1.967
+    Delivered:  6.0645 mL (12129 steps)
+    Fills:      2, with 74 steps of slack taken up
+    Time:       9 min 1 s
+    Faults:     none
+    End point:  5.4025 mL (10805 steps)
+    Material:   hydrochloric acid, 36.46 g/mol
+    Titrant:    factor 1.0000, blank 0.0000 mL
+    Assay 1:    98.5%
+    Limits:     99.0% to 101.0%, RSD at most 0.50%
+    Verdict:    FAIL: assay 1 is outside the limits
+    """)
 }
