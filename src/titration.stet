@@ -301,6 +301,7 @@ fn trace_curve(edit record: Record, predose: Predose?) {
   claim is_sized_by_method(record.doses, predose)
   claim if record.start is some(start) { start.steps == 0 }
   claim if fails fault { has_met(fault, record.doses) } else { has_reached_final_ph() }
+  claim if fails fault { fault is not :no_clear_jump | :no_jump_after_predose }
   claim every at in 0..record.doses.size - 1 { not is_unresponsive_at(record.doses, at) }
   claim if ends_unresponsive(record.doses) {
     fails Fault.stopped_responding
