@@ -595,12 +595,13 @@ test "a pre-dose doesn't make up for a weak batch" with scenarios {
 }
 
 test "a slow, noisy probe gives no result after a pre-dose past the end point" with scenarios {
-  // These take 30, 12.5, 10 and 20 mL.
+  // These take 30, 12.5, 10, 20 and 89.5629 mL. The last still reads under pH 9.
   (acid, millimoles, predose, lag, noise, seed) = each(
     ("citric", "1", "30.06", "6.6s", "0.13", 5035),
     ("acetic", "1.25", "12.625", "6.5s", "0.128", 68),
     ("hydrochloric", "1", "10.231", "5.2s", "0.137", 2676),
     ("tartaric", "1", "20.399", "7.3s", "0.125", 6773),
+    ("acetic", "8.956287", "89.564", "6.9s", "0.135", 1329),
   )
 
   with_tool(() => {
@@ -616,6 +617,7 @@ test "a slow, noisy probe gives boric acid no result after a pre-dose" with scen
   arguments = each(
     "--millimoles 0.3 --predose 2.801 --probe-lag 7.6s --probe-noise 0.084 --seed 1478",
     "--weights 18.55 --predose 2.694 --probe-lag 8s --probe-noise 0.121 --seed 3758",
+    "--weights 31.19 --blank 1 --predose 1.123 --probe-lag 7.3s --probe-noise 0.115 --seed 6526",
   )
 
   with_tool(() => {

@@ -405,6 +405,12 @@ test "a late reading gives no result after a pre-dose that passes the end point"
   expect run_with_late_reading(sample, predose).outcome == :fault(:no_jump_after_predose)
 }
 
+test "a late reading gives no result after an overshoot that stays under pH 9" {
+  predose = Predose { steps: each(122_159, 180_000) }
+  sample = Titratable.acetic.needing(predose.steps - each(1, 8, 16))
+  expect run_with_late_reading(sample, predose).outcome == :fault(:no_jump_after_predose)
+}
+
 test "a late reading gives boric acid no result, wherever the pre-dose stops" (
   micromoles: Micromoles,
   percent: Share,
