@@ -34,9 +34,10 @@ None.
   steep somewhere on each side. So plain water and boric acid give no result. It needs no least
   height.
 - After a pre-dose, a clear jump also needs the reading just after it to be under pH 9.000, and a
-  dose between the two that would be no steeper than the jump even if it had risen 0.02 pH more. So
-  a pre-dose that stops just short of the end point can give no result too. The test still runs to
-  pH 11 and makes its last check, and any other fault comes first.
+  dose between the two that would be no steeper than the jump even if it had risen 0.02 pH more. If
+  there's only one dose between them, that 0.02 is also taken from the jump. So a pre-dose that stops
+  just short of the end point can give no result too. The test still runs to pH 11 and makes its
+  last check, and any other fault comes first.
 - Whatever the reason that a curve has no clear jump, the fault names the pre-dose if one was poured.
 - The interpolated end point is rounded down to a whole step.
 - Of several equally steep doses, the first is the jump. An acid with several protons has one end

@@ -125,6 +125,12 @@ fn Dose.is_flatter_beyond_error(self, peak: Dose) -> Bool {
   (@rise() + rise_error.units) * peak.steps() <= peak.rise() * @steps()
 }
 
+fn Dose.is_flatter_despite_lag(self, next: Dose) -> Bool {
+  claim result == is_flatter_if_read_late(self, next)
+
+  (@rise() + rise_error.units) * next.steps() <= (next.rise() - rise_error.units) * @steps()
+}
+
 // The steepest dose, and the ones on either side of it.
 pub type Jump { before: Dose, pub readonly peak: Dose, after: Dose }
   claim not is_at_least_as_steep(@before, @peak) and is_at_least_as_steep(@peak, @after)
@@ -145,9 +151,15 @@ spec fn is_surely_flatter(dose: Dose, peak: Dose) -> Bool {
   (height(dose) + 20) * width(peak) <= height(peak) * width(dose)
 }
 
+// It would be no steeper than the next even if 0.02 pH of that one's rise had been its own.
+spec fn is_flatter_if_read_late(dose: Dose, next: Dose) -> Bool {
+  (height(dose) + 20) * width(next) <= (height(next) - 20) * width(dose)
+}
+
 // The steepest dose is at this position. It raised the pH, was at most 0.05 mL, and has a dose
 // that's under half as steep somewhere on each side. If the first dose is a pre-dose, it ended
-// below pH 9, and a dose between that and the steepest is surely flatter.
+// below pH 9, and a dose between that and the steepest is surely flatter. If there's only one such
+// dose, a late reading of it can't be the reason.
 pub spec fn has_clear_jump_at(doses: [Dose], at: Int, has_predose: Bool) -> Bool {
   is_first_steepest(doses, at)
     and height(doses[at]) > 0
@@ -156,6 +168,7 @@ pub spec fn has_clear_jump_at(doses: [Dose], at: Int, has_predose: Bool) -> Bool
     and (any dose in doses[at + 1..] { is_much_flatter(dose, doses[at]) })
     and (not has_predose or doses[0].to.ph.units < 9000)
     and (not has_predose or any earlier in 1..at { is_surely_flatter(doses[earlier], doses[at]) })
+    and (not has_predose or at != 2 or is_flatter_if_read_late(doses[1], doses[at]))
 }
 
 // Finds the steepest dose, if it's a clear jump: a small dose that raised the pH, with a much
@@ -164,7 +177,8 @@ pub spec fn has_clear_jump_at(doses: [Dose], at: Int, has_predose: Bool) -> Bool
 //
 // A pre-dose is flat on average even if the jump was inside it, and the steepest dose is then only
 // the jump's tail. So the curve has to be seen to steepen after a pre-dose. A late reading can make
-// a tail seem to, so the pre-dose also has to end below pH 9.
+// a tail seem to, by giving one dose's rise to the next. So the pre-dose also has to end below pH
+// 9, and if the evidence is just one reading, that has to allow for being late.
 pub fn find_jump(doses: [Dose], has_predose: Bool = false) -> Jump? {
   claim if result is some(jump) {
     doses.has(jump.peak) and every other in doses { is_at_least_as_steep(jump.peak, other) }
@@ -193,6 +207,7 @@ pub fn find_jump(doses: [Dose], has_predose: Bool = false) -> Jump? {
     and doses[at + 1..].any(dose => dose.is_under_half_as_steep(peak))
     and (not has_predose or doses[0].to.ph < past_jump_ph)
     and (not has_predose or doses[1..at].any(dose => dose.is_flatter_beyond_error(peak)))
+    and (not has_predose or at != 2 or doses[1].is_flatter_despite_lag(peak))
   if is_clear { Jump { before: doses[at - 1], peak, after: doses[at + 1] } } else { none }
 }
 

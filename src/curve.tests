@@ -72,8 +72,14 @@ test "nor is it if a slow probe makes the second dose of that tail look the stee
 }
 
 test "after a pre-dose, the curve has to steepen by 0.02 pH in a dose" {
-  expect end_point([(1000, 100), (10, 480), (20, 1000), (10, 0)], has_predose: true) == 1010
-  expect end_point([(1000, 100), (10, 481), (20, 1000), (10, 0)], has_predose: true) is none
+  rest = [(10, 490), (20, 1000), (10, 0)]
+  expect end_point([(1000, 100), (10, 480)] + rest, has_predose: true) == 1020
+  expect end_point([(1000, 100), (10, 481)] + rest, has_predose: true) is none
+}
+
+test "a jump in the second dose after a pre-dose also has to do without 0.02 pH of its rise" {
+  expect end_point([(1000, 100), (10, 470), (20, 1000), (10, 0)], has_predose: true) == 1011
+  expect end_point([(1000, 100), (10, 471), (20, 1000), (10, 0)], has_predose: true) is none
 }
 
 test "any dose between the pre-dose and the jump can show that, and no later one can" {
