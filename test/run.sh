@@ -47,3 +47,8 @@ expect 0 'End point:  98.0000 mL' --millimoles 9.8 --slack 200 --predose 90
 expect 0 'Verdict:    PASS' --acid citric --weights $weights --purity 6.8 --factor 1.1 --blank 1 \
   --limits 6.80,6.80 --max-rsd 0 --slack 200 --predose 90
 expect 1 'Delivered:  100.0000 mL (200000 steps)' --acid citric --millimoles 500 --predose 90
+
+# The largest pre-dose, just past the end point, and the longest series, with its last portion light.
+expect 1 'no clear jump after the pre-dose' --acid citric --millimoles 2.999 --slack 200 --predose 90
+expect 2 'a verdict needs at least 20 mg in each portion' --limits 99,101 \
+  --weights 10000,10000,10000,10000,10000,19.99
