@@ -1,7 +1,13 @@
 # Notes
 
 ## Open questions
-None.
+- Is one check beyond the pH 9 rule acceptable? The ticket asks for a single rule, but a slight
+  overshoot in a large acetic sample reads under pH 9, and so does boric acid just past a large
+  blank. A slow and noisy probe can fake a jump there. To keep rule 16, a jump in the second dose
+  after the pre-dose needs a wider margin (see "Other rules"). That costs a few right results, from
+  pre-doses within about 0.015 mL of the end point.
+- Should boric acid be refused an assay outright? With a large blank and a pre-dose just past it, a
+  reading that's a full 0.02 pH late could still give it a false, low one. No probe has been seen to.
 
 ## Rules that must always hold
 1. The reported volume counts exactly the steps that pushed liquid into my sample, and no slack or
