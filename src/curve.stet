@@ -13,7 +13,7 @@ const target_rise: Ph = 0.1
 const max_end_dose = 100
 
 // A dose's rise is taken to be out by less than this. A slow and noisy probe that's still catching
-// up with a pre-dose has been seen to put one out by about half as much.
+// up with a pre-dose has been seen to put one out by nearly as much.
 const rise_error: Ph = 0.02
 
 // A pre-dose that reaches this pH has passed the jump, or is in an acid that has none. One that
