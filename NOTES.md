@@ -1,49 +1,36 @@
 # Notes
 
-## Open questions
-- Is one check beyond the pH 9 rule acceptable? The ticket asks for a single rule, but a slight
-  overshoot in a large acetic sample reads under pH 9, and so does boric acid just past a large
-  blank. A slow and noisy probe can fake a jump there. To keep rule 16, a jump in the second dose
-  after the pre-dose needs a wider margin (see "Other rules"). That costs a few right results, from
-  pre-doses within about 0.015 mL of the end point.
-- Should boric acid be refused an assay outright? With a large blank and a pre-dose just past it, a
-  reading that's a full 0.02 pH late could still give it a false, low one. No probe has been seen to.
-
 ## Rules that must always hold
-1. The reported volume counts exactly the steps that pushed liquid into my sample, and no slack or
-   refill. If the motor loses steps, the table and the total show them as they were counted, and
-   there's no result.
-2. The plunger never moves while the valve is turning.
-3. My sample is never sucked back into the syringe, and the beaker never overflows.
-4. A probe that fails calibration, or that never settles, gives me no result.
-5. The result is the steepest point of the printed curve, and a curve with no clear jump has none.
-6. Doses shrink as the curve steepens, so a test is short and still doesn't overshoot. Only a
+1. The reported volume counts exactly the steps that pushed liquid into my sample, including a
+   pre-dose's, and no slack or refill.
+2. I never get a result unless the plunger's return has confirmed the count of every syringe that
+   went into my sample. If the motor loses steps, the table and the total show them as they were
+   counted.
+3. The plunger never moves while the valve is turning, and is never driven past either end of the
+   syringe.
+4. My sample is never sucked back into the syringe, and the beaker never overflows.
+5. A probe that fails calibration, or that never settles, gives me no result.
+6. A probe that's working is never called dead, however much acid there is.
+7. Doses shrink as the curve steepens, so a test is short and still doesn't overshoot. Only a
    pre-dose has a size that I choose.
-7. The plunger is never driven past either end of the syringe.
 8. The printed curve has every reading of my sample, in order, and each was taken in my sample.
-9. I never get a result under 0.1 mL.
-10. A probe that's working is never called dead, however much acid there is.
-11. I never get a result unless the plunger's return has confirmed the count of every syringe that
-    went into my sample.
-12. I never get PASS unless every printed assay is within the limits, however good the mean.
-13. I never get an assay unless every portion that I listed has a result of its own.
-14. Every rule of a single test holds for each portion of a series, and between portions.
-15. Every step of the pre-dose that goes into my sample is counted, and none of its refills or slack.
-16. A pre-dose that passes the end point gives me no result.
-17. Without `--predose`, nothing about a pre-dose affects my report.
-18. I never get a result if my sample read pH 9 or more just after its pre-dose.
-19. With the usual probe, a pre-dose that stops at least 0.1 mL short doesn't cost me my result.
-20. I never get a verdict unless every portion weighed at least 20 mg.
+9. The result is the steepest point of the printed curve, and a curve with no clear jump has none.
+10. I never get a result under 0.1 mL.
+11. I never get a result if the pre-dose passed the end point, or if my sample read pH 9 or more
+    just after it.
+12. With the usual probe, a pre-dose that stops at least 0.1 mL short doesn't cost me my result.
+13. Every rule of a single test holds for each portion of a series, and between portions.
+14. I never get an assay unless every portion that I listed has a result of its own.
+15. I never get a verdict unless every portion weighed at least 20 mg.
+16. I never get PASS unless every printed assay is within the limits, however good the mean.
 
 ## Other rules
 - A jump is clear if its dose raised the pH, was at most 0.05 mL, and has a dose that's under half as
   steep somewhere on each side. So plain water and boric acid give no result. It needs no least
   height.
-- After a pre-dose, a clear jump also needs the reading just after it to be under pH 9.000, and a
-  dose between the two that would be no steeper than the jump even if it had risen 0.02 pH more. If
-  there's only one dose between them, that 0.02 is also taken from the jump. So a pre-dose that stops
-  just short of the end point can give no result too. The test still runs to pH 11 and makes its
-  last check, and any other fault comes first.
+- After a pre-dose, a clear jump also needs a dose between the two that would be no steeper than the
+  jump even if it had risen 0.02 pH more. If there's only one dose between them, that 0.02 is also
+  taken from the jump.
 - Whatever the reason that a curve has no clear jump, the fault names the pre-dose if one was poured.
 - The interpolated end point is rounded down to a whole step.
 - Of several equally steep doses, the first is the jump. An acid with several protons has one end
