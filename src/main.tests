@@ -8,6 +8,25 @@ type Light = Int where 100 <= it <= 4000  // Hundredths of a milligram.
 
 fn with_tool(scene: fn()) { scenarios.run(main, autostart: false, scene) }
 
+// Checks the exit code and the whole report, but leaves out each plot, and cuts each table to its
+// first `rows` readings. With no rows, the table's heading is left out too.
+fn expect_report(arguments: Str, exit_code: Int, rows: Size, expected: Str) {
+  with_tool(() => {
+    run = run_command(arguments)
+    var kept = List<Text>()
+    for section in run.stdout.split_text("\n\n") {
+      if section.starts_with("total mL") {
+        if rows > 0 { kept.push(section.lines().first_items(1 + rows).join("\n")) }
+      } else if not section.starts_with("pH\n") {
+        kept.push(section)
+      }
+    }
+
+    expect run.exit_code == exit_code and run.stderr == ""
+    expect kept.join("\n\n") == "{expected}\n"
+  })
+}
+
 test "a good test ends with its totals and the end point" with scenarios {
   with_tool(() => {
     run = run_command("")
@@ -93,16 +112,11 @@ test "each fault is named, and leaves no end point" with scenarios {
   })
 }
 
-// Checks how the report ends, for a probe with no noise.
-fn expect_ending(arguments: Str, exit_code: Int, ending: Str) {
-  with_tool(() => {
-    run = run_command("--probe-noise 0 {arguments}")
-    expect run.exit_code == exit_code and run.stdout.ends_with("\n\n{ending}\n")
-  })
-}
-
 test "a trace sample is refused, after its syringe has been checked" with scenarios {
-  expect_ending("--acid hydrochloric --millimoles 0.00095", exit_code: 1, """
+  arguments = "--acid hydrochloric --millimoles 0.00095 --probe-noise 0"
+  expect_report(arguments, exit_code: 1, rows: 0, """
+    Probe:      slope 98.4%, offset 6.1 mV
+
     Delivered:  0.5230 mL (1046 steps)
     Fills:      1, with 37 steps of slack taken up
     Time:       4 min 41 s
@@ -112,7 +126,9 @@ test "a trace sample is refused, after its syringe has been checked" with scenar
 }
 
 test "an end point of just 0.1 mL is reported" with scenarios {
-  expect_ending("--acid acetic --millimoles 0.0099", exit_code: 0, """
+  expect_report("--acid acetic --millimoles 0.0099 --probe-noise 0", exit_code: 0, rows: 0, """
+    Probe:      slope 98.4%, offset 6.1 mV
+
     Delivered:  0.6955 mL (1391 steps)
     Fills:      1, with 37 steps of slack taken up
     Time:       6 min 47 s
@@ -122,7 +138,9 @@ test "an end point of just 0.1 mL is reported" with scenarios {
 }
 
 test "a dead probe ends the test, with no last check" with scenarios {
-  expect_ending("--break freeze --break-at 3m", exit_code: 1, """
+  expect_report("--break freeze --break-at 3m --probe-noise 0", exit_code: 1, rows: 0, """
+    Probe:      slope 98.4%, offset 6.1 mV
+
     Delivered:  8.0255 mL (16051 steps)
     Fills:      2, with 74 steps of slack taken up
     Time:       3 min 44 s
@@ -132,7 +150,9 @@ test "a dead probe ends the test, with no last check" with scenarios {
 }
 
 test "the most acid fills the beaker, with no last check" with scenarios {
-  expect_ending("--acid tartaric --millimoles 500", exit_code: 1, """
+  expect_report("--acid tartaric --millimoles 500 --probe-noise 0", exit_code: 1, rows: 0, """
+    Probe:      slope 98.4%, offset 6.1 mV
+
     Delivered:  100.0000 mL (200000 steps)
     Fills:      21, with 777 steps of slack taken up
     Time:       16 min 55 s
@@ -142,7 +162,9 @@ test "the most acid fills the beaker, with no last check" with scenarios {
 }
 
 test "the last check takes time, but isn't a fill and adds no slack" with scenarios {
-  expect_ending("", exit_code: 0, """
+  expect_report("--probe-noise 0", exit_code: 0, rows: 0, """
+    Probe:      slope 98.4%, offset 6.1 mV
+
     Delivered:  13.1685 mL (26337 steps)
     Fills:      3, with 111 steps of slack taken up
     Time:       12 min 25 s
@@ -152,7 +174,9 @@ test "the last check takes time, but isn't a fill and adds no slack" with scenar
 }
 
 test "lost steps interrupt the next fill, and stay in the total" with scenarios {
-  expect_ending("--break slip --break-at 2m", exit_code: 1, """
+  expect_report("--break slip --break-at 2m --probe-noise 0", exit_code: 1, rows: 0, """
+    Probe:      slope 98.4%, offset 6.1 mV
+
     Delivered:  4.9995 mL (9999 steps)
     Fills:      1, with 37 steps of slack taken up
     Time:       3 min 55 s
@@ -162,7 +186,9 @@ test "lost steps interrupt the next fill, and stay in the total" with scenarios 
 }
 
 test "the last check finds steps that the last syringe lost" with scenarios {
-  expect_ending("--break slip --break-at 330s", exit_code: 1, """
+  expect_report("--break slip --break-at 330s --probe-noise 0", exit_code: 1, rows: 0, """
+    Probe:      slope 98.4%, offset 6.1 mV
+
     Delivered:  13.2185 mL (26437 steps)
     Fills:      3, with 111 steps of slack taken up
     Time:       12 min 25 s
@@ -172,7 +198,9 @@ test "the last check finds steps that the last syringe lost" with scenarios {
 }
 
 test "a valve that jams in the last check voids the result" with scenarios {
-  expect_ending("--break valve --break-at 10m", exit_code: 1, """
+  expect_report("--break valve --break-at 10m --probe-noise 0", exit_code: 1, rows: 0, """
+    Probe:      slope 98.4%, offset 6.1 mV
+
     Delivered:  13.1685 mL (26337 steps)
     Fills:      3, with 111 steps of slack taken up
     Time:       12 min 21 s
@@ -224,6 +252,13 @@ test "the seed chooses the noise" with scenarios {
   with_tool(() => {
     expect run_command("--seed 7") == run_command("--seed 7")
     expect run_command("--seed 7") != run_command("--seed 8")
+  })
+}
+
+test "an option that's repeated takes its last value" with scenarios {
+  with_tool(() => {
+    expect run_command("--probe-noise 0 --probe-noise 0.1") == run_command("--probe-noise 0.1")
+    expect run_command("--probe-noise 0 --probe-noise 0.1") != run_command("--probe-noise 0")
   })
 }
 
@@ -324,41 +359,40 @@ test "a series exits with its outcome, or with 3 if its report can't be written"
   })
 }
 
-// Checks every line of a series' output but the tables and the plots, for a probe with no noise.
-fn expect_series(arguments: Str, exit_code: Int, outline: Str) {
-  with_tool(() => {
-    run = run_command("--probe-noise 0 {arguments}")
-    lines = run.stdout.lines().filter(line => line.get(0) is some('A'..='Z'))
-    expect run.exit_code == exit_code and run.stderr == ""
-    expect lines.join("\n") == outline
-  })
-}
-
 test "a batch of citric acid passes, with a factor and a blank" with scenarios {
-  arguments = "--acid citric --weights 80.12,79.6,81.05 --purity 99.8 "
-    + "--factor 1.0023 --blank 0.05 --limits 99.5,100.5"
-  expect_series(arguments, exit_code: 0, """
+  arguments = "--acid citric --weights 80.12,79.6,81.05 --purity 99.8 --factor 1.0023 --blank 0.05 "
+    + "--limits 99.5,100.5 --probe-noise 0"
+  expect_report(arguments, exit_code: 0, rows: 0, """
     Portion 1 of 3: 80.12 mg
+
     Probe:      slope 98.4%, offset 6.1 mV
+
     Delivered:  13.2355 mL (26471 steps)
     Fills:      3, with 111 steps of slack taken up
     Time:       14 min 34 s
     Faults:     none
     End point:  12.5070 mL (25014 steps)
+
     Portion 2 of 3: 79.60 mg
+
     Probe:      slope 98.4%, offset 6.0 mV
+
     Delivered:  13.1600 mL (26320 steps)
     Fills:      3, with 111 steps of slack taken up
     Time:       14 min 23 s
     Faults:     none
     End point:  12.4265 mL (24853 steps)
+
     Portion 3 of 3: 81.05 mg
+
     Probe:      slope 98.4%, offset 6.0 mV
+
     Delivered:  13.3680 mL (26736 steps)
     Fills:      3, with 111 steps of slack taken up
     Time:       14 min 24 s
     Faults:     none
     End point:  12.6515 mL (25303 steps)
+
     Material:   citric acid, 192.12 g/mol
     Titrant:    factor 1.0023, blank 0.0500 mL
     Assay 1:    99.8%
@@ -372,14 +406,17 @@ test "a batch of citric acid passes, with a factor and a blank" with scenarios {
 }
 
 test "one portion without limits gets only an assay, to two decimals" with scenarios {
-  expect_series("--weights 75", exit_code: 0, """
+  expect_report("--weights 75 --probe-noise 0", exit_code: 0, rows: 0, """
     Portion 1 of 1: 75.00 mg
+
     Probe:      slope 98.4%, offset 6.1 mV
+
     Delivered:  13.1540 mL (26308 steps)
     Fills:      3, with 111 steps of slack taken up
     Time:       12 min 22 s
     Faults:     none
     End point:  12.4890 mL (24978 steps)
+
     Material:   acetic acid, 60.05 g/mol
     Titrant:    factor 1.0000, blank 0.0000 mL
     Assay 1:    100.00%
@@ -387,30 +424,39 @@ test "one portion without limits gets only an assay, to two decimals" with scena
 }
 
 test "an assay outside the limits is named before a high RSD" with scenarios {
-  arguments = "--acid tartaric --weights 90,92.5,91.2 --purity 100,99.5,100.1 "
-    + "--limits 99.7,100.5 --max-rsd 0.2"
-  expect_series(arguments, exit_code: 4, """
+  arguments = "--acid tartaric --weights 90,92.5,91.2 --purity 100,99.5,100.1 --limits 99.7,100.5 "
+    + "--max-rsd 0.2 --probe-noise 0"
+  expect_report(arguments, exit_code: 4, rows: 0, """
     Portion 1 of 3: 90.00 mg
+
     Probe:      slope 98.4%, offset 6.1 mV
+
     Delivered:  12.7465 mL (25493 steps)
     Fills:      3, with 111 steps of slack taken up
     Time:       12 min 17 s
     Faults:     none
     End point:  11.9920 mL (23984 steps)
+
     Portion 2 of 3: 92.50 mg
+
     Probe:      slope 98.4%, offset 6.0 mV
+
     Delivered:  13.0045 mL (26009 steps)
     Fills:      3, with 111 steps of slack taken up
     Time:       12 min 7 s
     Faults:     none
     End point:  12.2645 mL (24529 steps)
+
     Portion 3 of 3: 91.20 mg
+
     Probe:      slope 98.4%, offset 6.0 mV
+
     Delivered:  12.9140 mL (25828 steps)
     Fills:      3, with 111 steps of slack taken up
     Time:       12 min 7 s
     Faults:     none
     End point:  12.1645 mL (24329 steps)
+
     Material:   tartaric acid, 150.09 g/mol
     Titrant:    factor 1.0000, blank 0.0000 mL
     Assay 1:    100.0%
@@ -424,22 +470,28 @@ test "an assay outside the limits is named before a high RSD" with scenarios {
 }
 
 test "portions that disagree fail on the RSD of their unrounded assays" with scenarios {
-  arguments = "--acid lactic --weights 110,112 --purity 88.4,91 --limits 88,92"
-  expect_series(arguments, exit_code: 4, """
+  arguments = "--acid lactic --weights 110,112 --purity 88.4,91 --limits 88,92 --probe-noise 0"
+  expect_report(arguments, exit_code: 4, rows: 0, """
     Portion 1 of 2: 110.00 mg
+
     Probe:      slope 98.4%, offset 6.1 mV
+
     Delivered:  11.4585 mL (22917 steps)
     Fills:      3, with 111 steps of slack taken up
     Time:       11 min 24 s
     Faults:     none
     End point:  10.7945 mL (21589 steps)
+
     Portion 2 of 2: 112.00 mg
+
     Probe:      slope 98.4%, offset 6.0 mV
+
     Delivered:  11.9370 mL (23874 steps)
     Fills:      3, with 111 steps of slack taken up
     Time:       11 min 12 s
     Faults:     none
     End point:  11.3135 mL (22627 steps)
+
     Material:   lactic acid, 90.08 g/mol
     Titrant:    factor 1.0000, blank 0.0000 mL
     Assay 1:    88%
@@ -452,22 +504,28 @@ test "portions that disagree fail on the RSD of their unrounded assays" with sce
 }
 
 test "a mean within the limits doesn't excuse an assay outside them" with scenarios {
-  arguments = "--weights 30,30.4 --purity 99.47,99.46 --limits 99.5,100.5"
-  expect_series(arguments, exit_code: 4, """
+  arguments = "--weights 30,30.4 --purity 99.47,99.46 --limits 99.5,100.5 --probe-noise 0"
+  expect_report(arguments, exit_code: 4, rows: 0, """
     Portion 1 of 2: 30.00 mg
+
     Probe:      slope 98.4%, offset 6.1 mV
+
     Delivered:  5.6305 mL (11261 steps)
     Fills:      2, with 74 steps of slack taken up
     Time:       11 min 2 s
     Faults:     none
     End point:  4.9685 mL (9937 steps)
+
     Portion 2 of 2: 30.40 mg
+
     Probe:      slope 98.4%, offset 6.0 mV
+
     Delivered:  5.6810 mL (11362 steps)
     Fills:      2, with 74 steps of slack taken up
     Time:       10 min 52 s
     Faults:     none
     End point:  5.0345 mL (10069 steps)
+
     Material:   acetic acid, 60.05 g/mol
     Titrant:    factor 1.0000, blank 0.0000 mL
     Assay 1:    99.5%
@@ -480,36 +538,45 @@ test "a mean within the limits doesn't excuse an assay outside them" with scenar
 }
 
 test "a breakdown is timed from the start of the series, and ends it" with scenarios {
-  arguments = "--weights 30,31,32 --limits 99.5,100.5 --break slip --break-at 15m"
-  expect_series(arguments, exit_code: 1, """
+  arguments = "--weights 30,31,32 --limits 99.5,100.5 --break slip --break-at 15m --probe-noise 0"
+  expect_report(arguments, exit_code: 1, rows: 0, """
     Portion 1 of 3: 30.00 mg
+
     Probe:      slope 98.4%, offset 6.1 mV
+
     Delivered:  5.6580 mL (11316 steps)
     Fills:      2, with 74 steps of slack taken up
     Time:       11 min 2 s
     Faults:     none
     End point:  4.9950 mL (9990 steps)
+
     Portion 2 of 3: 31.00 mg
+
     Probe:      slope 98.4%, offset 6.0 mV
+
     Delivered:  4.9995 mL (9999 steps)
     Fills:      1, with 37 steps of slack taken up
     Time:       5 min 27 s
     Fault:      the motor has lost steps: the count is out by 100 steps
     No result.
+
     No assay: portion 2 has no result.
     """)
 }
 
 test "a portion that's too near the blank ends the series" with scenarios {
-  arguments = "--acid hydrochloric --weights 20,20 --purity 1.5 --blank 0.5"
-  expect_series(arguments, exit_code: 1, """
+  arguments = "--acid hydrochloric --weights 20,20 --purity 1.5 --blank 0.5 --probe-noise 0"
+  expect_report(arguments, exit_code: 1, rows: 0, """
     Portion 1 of 2: 20.00 mg
+
     Probe:      slope 98.4%, offset 6.1 mV
+
     Delivered:  1.1970 mL (2394 steps)
     Fills:      1, with 37 steps of slack taken up
     Time:       7 min 16 s
     Faults:     none
     End point:  0.5835 mL (1167 steps)
+
     No assay: portion 1 took under 0.1 mL beyond the blank.
     """)
 }
@@ -626,30 +693,16 @@ test "a slow, noisy probe gives boric acid no result after a pre-dose" with scen
   })
 }
 
-// Checks a report but for its plots and its rows from the fifth on. The probe has no noise, unless
-// the arguments give it some.
-fn expect_outline(arguments: Str, exit_code: Int, outline: Str) {
-  with_tool(() => {
-    run = run_command("--probe-noise 0 {arguments}")
-    sections = run.stdout.split_text("\n\n").filter(section => not section.starts_with("pH"))
-    lines = sections.flat_map(section => {
-      every_line = section.lines()
-      if section.starts_with("total") { copy every_line.first_items(5) } else { every_line }
-    })
-
-    expect run.exit_code == exit_code and run.stderr == ""
-    expect lines.join("\n") == outline
-  })
-}
-
 test "a pre-dose of 11.5 mL brings the usual test under 9 minutes" with scenarios {
-  expect_outline("--predose 11.5", exit_code: 0, """
+  expect_report("--predose 11.5 --probe-noise 0", exit_code: 0, rows: 4, """
     Probe:      slope 98.4%, offset 6.1 mV
+
     total mL   dose mL       pH
       0.0000              3.187
      11.5000   11.5000    5.819
      11.5050    0.0050    5.822
      11.5150    0.0100    5.827
+
     Delivered:  13.1605 mL (26321 steps)
     Fills:      3, with 111 steps of slack taken up
     Time:       8 min 37 s
@@ -659,13 +712,16 @@ test "a pre-dose of 11.5 mL brings the usual test under 9 minutes" with scenario
 }
 
 test "a pre-dose can have three decimals, and needs no refill" with scenarios {
-  expect_outline("--acid hydrochloric --millimoles 0.3 --predose 2.125", exit_code: 0, """
+  arguments = "--acid hydrochloric --millimoles 0.3 --predose 2.125 --probe-noise 0"
+  expect_report(arguments, exit_code: 0, rows: 4, """
     Probe:      slope 98.4%, offset 6.1 mV
+
     total mL   dose mL       pH
       0.0000              2.222
       2.1250    2.1250    2.773
       2.1300    0.0050    2.775
       2.1400    0.0100    2.781
+
     Delivered:  3.6205 mL (7241 steps)
     Fills:      1, with 37 steps of slack taken up
     Time:       7 min 50 s
@@ -675,33 +731,41 @@ test "a pre-dose can have three decimals, and needs no refill" with scenarios {
 }
 
 test "a series with a pre-dose passes" with scenarios {
-  arguments = "--acid citric --weights 80.12,79.6 --purity 99.8 --blank 0.05 "
-    + "--limits 99.5,100.5 --predose 11.5"
-  expect_outline(arguments, exit_code: 0, """
+  arguments = "--acid citric --weights 80.12,79.6 --purity 99.8 --blank 0.05 --limits 99.5,100.5 "
+    + "--predose 11.5 --probe-noise 0"
+  expect_report(arguments, exit_code: 0, rows: 4, """
     Portion 1 of 2: 80.12 mg
+
     Probe:      slope 98.4%, offset 6.1 mV
+
     total mL   dose mL       pH
       0.0000              2.654
      11.5000   11.5000    6.887
      11.5050    0.0050    6.888
      11.5150    0.0100    6.895
+
     Delivered:  13.2160 mL (26432 steps)
     Fills:      3, with 111 steps of slack taken up
     Time:       8 min 28 s
     Faults:     none
     End point:  12.5355 mL (25071 steps)
+
     Portion 2 of 2: 79.60 mg
+
     Probe:      slope 98.4%, offset 6.0 mV
+
     total mL   dose mL       pH
       0.0000              2.655
      11.5000   11.5000    6.928
      11.5050    0.0050    6.930
      11.5150    0.0100    6.937
+
     Delivered:  13.2080 mL (26416 steps)
     Fills:      3, with 111 steps of slack taken up
     Time:       8 min 17 s
     Faults:     none
     End point:  12.4550 mL (24910 steps)
+
     Material:   citric acid, 192.12 g/mol
     Titrant:    factor 1.0000, blank 0.0500 mL
     Assay 1:    99.8%
@@ -714,14 +778,16 @@ test "a series with a pre-dose passes" with scenarios {
 }
 
 test "the largest pre-dose counts none of its refills or slack" with scenarios {
-  arguments = "--acid tartaric --millimoles 4.7 --slack 120 --predose 90"
-  expect_outline(arguments, exit_code: 0, """
+  arguments = "--acid tartaric --millimoles 4.7 --slack 120 --predose 90 --probe-noise 0"
+  expect_report(arguments, exit_code: 0, rows: 4, """
     Probe:      slope 98.4%, offset 6.1 mV
+
     total mL   dose mL       pH
       0.0000              2.024
      90.0000   90.0000    5.375
      90.0050    0.0050    5.375
      90.0150    0.0100    5.376
+
     Delivered:  95.6285 mL (191257 steps)
     Fills:      20, with 2400 steps of slack taken up
     Time:       15 min 59 s
@@ -732,10 +798,13 @@ test "the largest pre-dose counts none of its refills or slack" with scenarios {
 
 test "a valve that jams in a pre-dose leaves no row for it, and its steps in the total"
     with scenarios {
-  expect_outline("--predose 11.5 --break valve --break-at 82s", exit_code: 1, """
+  arguments = "--predose 11.5 --break valve --break-at 82s --probe-noise 0"
+  expect_report(arguments, exit_code: 1, rows: 4, """
     Probe:      slope 98.4%, offset 6.1 mV
+
     total mL   dose mL       pH
       0.0000              3.187
+
     Delivered:  9.9990 mL (19998 steps)
     Fills:      2, with 74 steps of slack taken up
     Time:       1 min 30 s
@@ -745,7 +814,7 @@ test "a valve that jams in a pre-dose leaves no row for it, and its steps in the
 }
 
 test "a probe that fails calibration gets no pre-dose" with scenarios {
-  expect_outline("--predose 11.5 --probe-slope 90", exit_code: 1, """
+  expect_report("--predose 11.5 --probe-slope 90 --probe-noise 0", exit_code: 1, rows: 0, """
     Delivered:  0.0000 mL (0 steps)
     Fills:      0, with 0 steps of slack taken up
     Time:       0 min 30 s
@@ -773,19 +842,23 @@ test "a pre-dose is one point of the plot" with scenarios {
 test "a slow, noisy probe doesn't pass a weak batch after a pre-dose" with scenarios {
   arguments = "--acid lactic --weights 45 --purity 93 --limits 98.0,102.0 --predose 4.89 "
     + "--probe-lag 6.3s --probe-noise 0.13 --seed 6526"
-  expect_outline(arguments, exit_code: 1, """
+  expect_report(arguments, exit_code: 1, rows: 4, """
     Portion 1 of 1: 45.00 mg
+
     Probe:      slope 98.3%, offset 6.0 mV
+
     total mL   dose mL       pH
       0.0000              2.969
       4.8900    4.8900   10.649
       4.8950    0.0050   10.659
       4.9050    0.0100   10.662
+
     Delivered:  5.2200 mL (10440 steps)
     Fills:      2, with 74 steps of slack taken up
     Time:       6 min 13 s
     Fault:      the curve has no clear jump after the pre-dose: use a smaller one, or none
     No result.
+
     No assay: portion 1 has no result.
     """)
 }
@@ -793,19 +866,23 @@ test "a slow, noisy probe doesn't pass a weak batch after a pre-dose" with scena
 test "that probe fails that batch if the pre-dose stops short" with scenarios {
   arguments = "--acid lactic --weights 45 --purity 93 --limits 98.0,102.0 --predose 4.5 "
     + "--probe-lag 6.3s --probe-noise 0.13 --seed 6526"
-  expect_outline(arguments, exit_code: 4, """
+  expect_report(arguments, exit_code: 4, rows: 4, """
     Portion 1 of 1: 45.00 mg
+
     Probe:      slope 98.3%, offset 6.0 mV
+
     total mL   dose mL       pH
       0.0000              2.969
       4.5000    4.5000    5.349
       4.5050    0.0050    5.368
       4.5150    0.0100    5.400
+
     Delivered:  5.3115 mL (10623 steps)
     Fills:      2, with 74 steps of slack taken up
     Time:       20 min 7 s
     Faults:     none
     End point:  4.6450 mL (9290 steps)
+
     Material:   lactic acid, 90.08 g/mol
     Titrant:    factor 1.0000, blank 0.0000 mL
     Assay 1:    93.0%
@@ -815,15 +892,17 @@ test "that probe fails that batch if the pre-dose stops short" with scenarios {
 }
 
 test "a pre-dose that passes the end point still runs to pH 11 and its last check" with scenarios {
-  arguments = "--acid citric --millimoles 1 --predose 30.06 "
-    + "--probe-lag 6.6s --probe-noise 0.13 --seed 5035"
-  expect_outline(arguments, exit_code: 1, """
+  arguments = "--acid citric --millimoles 1 --predose 30.06 --probe-lag 6.6s --probe-noise 0.13 "
+    + "--seed 5035"
+  expect_report(arguments, exit_code: 1, rows: 4, """
     Probe:      slope 98.3%, offset 6.1 mV
+
     total mL   dose mL       pH
       0.0000              2.452
      30.0600   30.0600    9.898
      30.0650    0.0050    9.915
      30.0750    0.0100    9.989
+
     Delivered:  30.8965 mL (61793 steps)
     Fills:      7, with 259 steps of slack taken up
     Time:       11 min 32 s
@@ -833,15 +912,17 @@ test "a pre-dose that passes the end point still runs to pH 11 and its last chec
 }
 
 test "so does one that takes boric acid past pH 9" with scenarios {
-  arguments = "--acid boric --millimoles 0.3 --predose 2.801 "
-    + "--probe-lag 7.6s --probe-noise 0.084 --seed 1478"
-  expect_outline(arguments, exit_code: 1, """
+  arguments = "--acid boric --millimoles 0.3 --predose 2.801 --probe-lag 7.6s --probe-noise 0.084 "
+    + "--seed 1478"
+  expect_report(arguments, exit_code: 1, rows: 4, """
     Probe:      slope 98.3%, offset 6.3 mV
+
     total mL   dose mL       pH
       0.0000              5.738
       2.8010    2.8010   10.220
       2.8060    0.0050   10.228
       2.8160    0.0100   10.241
+
     Delivered:  3.5420 mL (7084 steps)
     Fills:      1, with 37 steps of slack taken up
     Time:       7 min 41 s
@@ -851,34 +932,40 @@ test "so does one that takes boric acid past pH 9" with scenarios {
 }
 
 test "a pre-dose that's too large for the first portion ends the series" with scenarios {
-  arguments =
-    "--acid citric --weights 160.12,159.6,161.05 --purity 95 --limits 99.5,100.5 " + "--predose 24"
-  expect_outline(arguments, exit_code: 1, """
+  arguments = "--acid citric --weights 160.12,159.6,161.05 --purity 95 --limits 99.5,100.5 "
+    + "--predose 24 --probe-noise 0"
+  expect_report(arguments, exit_code: 1, rows: 4, """
     Portion 1 of 3: 160.12 mg
+
     Probe:      slope 98.4%, offset 6.1 mV
+
     total mL   dose mL       pH
       0.0000              2.509
      24.0000   24.0000   10.524
      24.0050    0.0050   10.533
      24.0150    0.0100   10.549
+
     Delivered:  24.5960 mL (49192 steps)
     Fills:      5, with 185 steps of slack taken up
     Time:       4 min 10 s
     Fault:      the curve has no clear jump after the pre-dose: use a smaller one, or none
     No result.
+
     No assay: portion 1 has no result.
     """)
 }
 
 test "a dead probe is named before a pre-dose that read pH 10" with scenarios {
-  arguments = "--predose 2 --break freeze --break-at 28s"
-  expect_outline(arguments, exit_code: 1, """
+  arguments = "--predose 2 --break freeze --break-at 28s --probe-noise 0"
+  expect_report(arguments, exit_code: 1, rows: 4, """
     Probe:      slope 98.4%, offset 6.1 mV
+
     total mL   dose mL       pH
       0.0000             10.000
       2.0000    2.0000   10.000
       2.0050    0.0050   10.000
       2.0150    0.0100   10.000
+
     Delivered:  5.2750 mL (10550 steps)
     Fills:      2, with 74 steps of slack taken up
     Time:       1 min 39 s
@@ -888,20 +975,24 @@ test "a dead probe is named before a pre-dose that read pH 10" with scenarios {
 }
 
 test "a portion of exactly 20 mg gets a verdict" with scenarios {
-  arguments = "--acid hydrochloric --weights 20 --purity 98.5 --limits 99.0,101.0"
-  expect_outline(arguments, exit_code: 4, """
+  arguments = "--acid hydrochloric --weights 20 --purity 98.5 --limits 99.0,101.0 --probe-noise 0"
+  expect_report(arguments, exit_code: 4, rows: 4, """
     Portion 1 of 1: 20.00 mg
+
     Probe:      slope 98.4%, offset 6.1 mV
+
     total mL   dose mL       pH
       0.0000              1.966
       0.0050    0.0050    1.965
       0.0150    0.0100    1.966
       0.0350    0.0200    1.967
+
     Delivered:  6.0645 mL (12129 steps)
     Fills:      2, with 74 steps of slack taken up
     Time:       9 min 1 s
     Faults:     none
     End point:  5.4025 mL (10805 steps)
+
     Material:   hydrochloric acid, 36.46 g/mol
     Titrant:    factor 1.0000, blank 0.0000 mL
     Assay 1:    98.5%
