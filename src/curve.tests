@@ -25,7 +25,9 @@ test "doses shrink on a steep curve, down to 0.005 mL" {
   expect next_after(20, 3000) == 10
 }
 
-test "a falling pH calls for as much care as a rising one" { expect next_after(2000, -250) == 800 }
+test "a fall in pH shrinks the next dose as much as a rise does" {
+  expect next_after(2000, -250) == 800
+}
 
 test "the end point is in the steepest dose, and not in the largest rise" {
   expect end_point([(1000, 900), (20, 300), (11, 200), (1000, 900)]) == 1021
@@ -67,7 +69,7 @@ test "the tail of a jump that was inside the pre-dose isn't a jump" {
   expect end_point([(25_200, 5900), (10, 21), (20, 39), (1000, 700)], has_predose: true) is none
 }
 
-test "nor is it if a slow probe makes the second dose of that tail look the steepest" {
+test "the tail of a jump inside the pre-dose isn't a jump, even if a slow probe steepens it" {
   expect end_point([(8334, 5900), (10, 4), (20, 30), (400, 200)], has_predose: true) is none
 }
 
@@ -77,12 +79,12 @@ test "after a pre-dose, the curve has to steepen by 0.02 pH in a dose" {
   expect end_point([(1000, 100), (10, 481)] + rest, has_predose: true) is none
 }
 
-test "a jump in the second dose after a pre-dose also has to do without 0.02 pH of its rise" {
+test "a jump in the second dose after a pre-dose has to stand with 0.02 pH less of a rise" {
   expect end_point([(1000, 100), (10, 470), (20, 1000), (10, 0)], has_predose: true) == 1011
   expect end_point([(1000, 100), (10, 471), (20, 1000), (10, 0)], has_predose: true) is none
 }
 
-test "any dose between the pre-dose and the jump can show that, and no later one can" {
+test "any dose between the pre-dose and the jump can show steepening, and no later one can" {
   expect end_point([(1000, 100), (10, 490), (10, 400), (10, 490), (10, 500), (10, 0)], true) == 1030
   expect end_point([(1000, 100), (10, 490), (10, 500), (10, 400), (10, 0)], true) is none
 }
@@ -111,7 +113,7 @@ test "less than 5 mL says nothing about the probe" {
   expect not has_stopped_responding(doses_of([(4000, 0), (5999, 0)]))
 }
 
-test "only the latest reading that's 5 mL back is compared" {
+test "a dead probe is judged only against the latest reading that's 5 mL back" {
   expect has_stopped_responding(doses_of([(10, 500), (5000, 300), (5000, -300)]))
   expect not has_stopped_responding(doses_of([(10, 500), (10_000, -500)]))
 }

@@ -215,7 +215,8 @@ table part_behind(breakdown: Breakdown) -> Str {
   :drift or :freeze or :cable => "probe"
 }
 
-test "whatever breaks, and whenever, a fault names that part" (seconds: Seconds) with scenarios {
+test "whatever breaks, and whenever, a fault names the broken part" (seconds: Seconds)
+    with scenarios {
   breakdown = each(Breakdown.all)
   with_tool(() => {
     run = run_command("--break {breakdown.name} --break-at {seconds}s")
@@ -225,16 +226,6 @@ test "whatever breaks, and whenever, a fault names that part" (seconds: Seconds)
     } else {
       expect run.stdout.ends_with("End point:  12.4995 mL (24999 steps)\n")
     }
-  })
-}
-
-test "a frozen probe isn't reported as a sample that stayed acidic" with scenarios {
-  // The sample passed pH 11 at about 13 mL, and ends near pH 13.
-  with_tool(() => {
-    run = run_command("--break freeze --break-at 3m")
-    expect run.exit_code == 1 and not run.stdout.contains("the sample was still below")
-    expect run.stdout.contains("Delivered:  8.0255 mL")
-    expect run.stdout.contains("Fault:      the probe has stopped responding: ")
   })
 }
 
@@ -839,7 +830,7 @@ test "a pre-dose is one point of the plot" with scenarios {
   })
 }
 
-test "a slow, noisy probe doesn't pass a weak batch after a pre-dose" with scenarios {
+test "a slow, noisy probe doesn't pass a weak batch if the pre-dose overshoots" with scenarios {
   arguments = "--acid lactic --weights 45 --purity 93 --limits 98.0,102.0 --predose 4.89 "
     + "--probe-lag 6.3s --probe-noise 0.13 --seed 6526"
   expect_report(arguments, exit_code: 1, rows: 4, """
@@ -863,7 +854,7 @@ test "a slow, noisy probe doesn't pass a weak batch after a pre-dose" with scena
     """)
 }
 
-test "that probe fails that batch if the pre-dose stops short" with scenarios {
+test "a slow, noisy probe fails a weak batch if the pre-dose stops short" with scenarios {
   arguments = "--acid lactic --weights 45 --purity 93 --limits 98.0,102.0 --predose 4.5 "
     + "--probe-lag 6.3s --probe-noise 0.13 --seed 6526"
   expect_report(arguments, exit_code: 4, rows: 4, """
@@ -911,7 +902,7 @@ test "a pre-dose that passes the end point still runs to pH 11 and its last chec
     """)
 }
 
-test "so does one that takes boric acid past pH 9" with scenarios {
+test "a pre-dose that takes boric acid past pH 9 still runs to its last check" with scenarios {
   arguments = "--acid boric --millimoles 0.3 --predose 2.801 --probe-lag 7.6s --probe-noise 0.084 "
     + "--seed 1478"
   expect_report(arguments, exit_code: 1, rows: 4, """

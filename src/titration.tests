@@ -324,7 +324,7 @@ test "the last check's fault comes before a pre-dose that passed the end point" 
   expect test.record.doses[0].to.ph >= 9 and test.outcome == :fault(:lost_steps(100))
 }
 
-test "a pre-dose that stops nearer than that gives the right result or none" (
+test "a pre-dose that stops under 0.1 mL short gives the right result or none" (
   kind: Titratable,
   predose: Predose,
   seed: u8,
@@ -334,7 +334,7 @@ test "a pre-dose that stops nearer than that gives the right result or none" (
   if test.outcome != :fault(:no_jump_after_predose) { expect_end_point(test, steps) }
 }
 
-test "a pre-dose that passes the end point gives no result, however poor the probe" (
+test "an overshot pre-dose gives no result, with up to 8 s of lag and 0.12 mV of noise" (
   kind: Titratable,
   predose: Predose,
   lag: Lag,
