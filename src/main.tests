@@ -1,6 +1,6 @@
-// These tests run the real main on a simulated machine.
+// Tests the options and the exit codes, by running the real main on a simulated machine. The tests
+// of what it reports are in end_to_end/, and share the two helpers here.
 import server/scenarios { run_command, start_command }
-import ./volume { Milliliters }
 
 pub fn with_tool(scene: fn()) { scenarios.run(main, autostart: false, scene) }
 
@@ -23,78 +23,22 @@ pub fn expect_report(arguments: Str, exit_code: Int, rows: Size, expected: Str) 
   })
 }
 
-test "a good test ends with its totals and the end point" with scenarios {
-  with_tool(() => {
-    run = run_command("")
-    expect run.exit_code == 0 and run.stderr == ""
-    expect run.stdout.starts_with("Probe:      slope 98.4%, offset 6.1 mV\n\n")
-    expect run.stdout.contains("total mL   dose mL       pH\n  0.0000              3.186\n")
-    expect run.stdout.contains(" 12.4970    0.0050    8.244\n 12.5020    0.0050    8.728\n")
-    expect run.stdout.contains("\n 7 |{" ".repeat(60)}**\n")
-    expect run.stdout.ends_with("""
-      Delivered:  13.1655 mL (26331 steps)
-      Fills:      3, with 111 steps of slack taken up
-      Time:       12 min 25 s
-      Faults:     none
-      End point:  12.4995 mL (24999 steps)
+// The help
 
-      """)
+test "the help describes the pre-dose" with scenarios {
+  with_tool(() => {
+    expect run_command("--help").stdout.contains("--predose ML           pour 0.1 to 90 mL")
   })
 }
 
-test "the printed doses add up to each total, and to what was delivered" with scenarios {
-  // The pH falls in the first dose, since the noise is larger than the rise.
+test "the help gives the least weight for a verdict" with scenarios {
   with_tool(() => {
-    report = run_command("--millimoles 2 --acid hydrochloric --probe-noise 0.08 --seed 3").stdout
-    rows = report.split_text("\n\n").list()[1].lines()
-    expect rows[1] == "  0.0000              1.397"
-    var total: Milliliters = 0, previous_ph = 1.397, falls = 0
-    for row in rows[2..] {
-      [shown_total, dose, shown_ph] = row.words().list() else panic("not a dose: {row}")
-      total += Milliliters.read(dose) else panic("not a volume: {dose}")
-      expect shown_total == "{total}"
-      ph = shown_ph.to_float() else panic("not a pH: {shown_ph}")
-      if ph < previous_ph { falls += 1 }
-      previous_ph = ph
-    }
-
-    expect falls > 0 and report.contains("Delivered:  {total} mL")
+    lines = run_command("--help").stdout.lines()
+    expect lines.any(line => line.contains("--limits") and line.contains("20 mg"))
   })
 }
 
-test "an end point of just 0.1 mL is reported" with scenarios {
-  expect_report("--acid acetic --millimoles 0.0099 --probe-noise 0", exit_code: 0, rows: 0, """
-    Probe:      slope 98.4%, offset 6.1 mV
-
-    Delivered:  0.6955 mL (1391 steps)
-    Fills:      1, with 37 steps of slack taken up
-    Time:       6 min 47 s
-    Faults:     none
-    End point:  0.1000 mL (200 steps)
-    """)
-}
-
-test "the last check takes time, but isn't a fill and adds no slack" with scenarios {
-  expect_report("--probe-noise 0", exit_code: 0, rows: 0, """
-    Probe:      slope 98.4%, offset 6.1 mV
-
-    Delivered:  13.1685 mL (26337 steps)
-    Fills:      3, with 111 steps of slack taken up
-    Time:       12 min 25 s
-    Faults:     none
-    End point:  12.4995 mL (24999 steps)
-    """)
-}
-
-test "a report that can't be written exits with 3, whatever the outcome" with scenarios {
-  arguments = each("--millimoles 0.02", "--probe-slope 90")
-  with_tool(() => {
-    process = start_command(arguments)
-    process.close_output()
-    expect process.wait_for_exit(1s) == 3
-    expect process.stderr().contains("titrate: the report is incomplete")
-  })
-}
+// Options that are accepted
 
 test "the seed chooses the noise" with scenarios {
   with_tool(() => {
@@ -109,6 +53,18 @@ test "an option that's repeated takes its last value" with scenarios {
     expect run_command("--probe-noise 0 --probe-noise 0.1") != run_command("--probe-noise 0")
   })
 }
+
+test "the ends of each range for a series are accepted" {
+  words = each(
+    "--weights 1,10000,1.00,10000.00,5,6 --purity 0,110,99.12345,1,2,3",
+    "--weights 20 --factor 0.9 --blank 0 --limits 0,0 --max-rsd 0",
+    "--weights 20.00,10000 --factor 1.1000 --blank 1.0000 --limits 200.00,200.00 --max-rsd 100.00",
+  )
+
+  expect cli.parse<Options>("titrate", words.words().list()) succeeds
+}
+
+// Options that are refused
 
 test "a wrong option is refused before the test begins" with scenarios {
   arguments = each(
@@ -125,6 +81,14 @@ test "a wrong option is refused before the test begins" with scenarios {
   with_tool(() => {
     run = run_command(arguments)
     expect run.exit_code == 2 and run.stdout == "" and run.stderr.starts_with("titrate: ")
+  })
+}
+
+test "a wrong pre-dose is named, and nothing runs" with scenarios {
+  with_tool(() => {
+    run = run_command("--predose {each("0.099", "11.5005")}")
+    expect run.exit_code == 2 and run.stdout == ""
+    expect run.stderr.contains("--predose") and run.stderr.contains("from 0.1 to 90")
   })
 }
 
@@ -179,14 +143,24 @@ test "a wrong option for a series is named, and nothing runs" with scenarios {
   })
 }
 
-test "the ends of each range for a series are accepted" {
-  words = each(
-    "--weights 1,10000,1.00,10000.00,5,6 --purity 0,110,99.12345,1,2,3",
-    "--weights 20 --factor 0.9 --blank 0 --limits 0,0 --max-rsd 0",
-    "--weights 20.00,10000 --factor 1.1000 --blank 1.0000 --limits 200.00,200.00 --max-rsd 100.00",
-  )
+test "a tiny portion doesn't pass a weak batch" with scenarios {
+  with_tool(() => {
+    run = run_command("--acid hydrochloric --weights 1.14 --purity 98.5 --limits 99.0,101.0")
+    expect run.exit_code == 2 and run.stdout == ""
+    expect run.stderr.contains("a verdict needs at least 20 mg in each portion")
+  })
+}
 
-  expect cli.parse<Options>("titrate", words.words().list()) succeeds
+// Exit codes
+
+test "a report that can't be written exits with 3, whatever the outcome" with scenarios {
+  arguments = each("--millimoles 0.02", "--probe-slope 90")
+  with_tool(() => {
+    process = start_command(arguments)
+    process.close_output()
+    expect process.wait_for_exit(1s) == 3
+    expect process.stderr().contains("titrate: the report is incomplete")
+  })
 }
 
 test "a series exits with its outcome, or with 3 if its report can't be written" with scenarios {
@@ -204,34 +178,5 @@ test "a series exits with its outcome, or with 3 if its report can't be written"
     process = start_command(arguments)
     process.close_output()
     expect process.wait_for_exit(1s) == 3
-  })
-}
-
-test "a tiny portion doesn't pass a weak batch" with scenarios {
-  with_tool(() => {
-    run = run_command("--acid hydrochloric --weights 1.14 --purity 98.5 --limits 99.0,101.0")
-    expect run.exit_code == 2 and run.stdout == ""
-    expect run.stderr.contains("a verdict needs at least 20 mg in each portion")
-  })
-}
-
-test "the help gives the least weight for a verdict" with scenarios {
-  with_tool(() => {
-    lines = run_command("--help").stdout.lines()
-    expect lines.any(line => line.contains("--limits") and line.contains("20 mg"))
-  })
-}
-
-test "a wrong pre-dose is named, and nothing runs" with scenarios {
-  with_tool(() => {
-    run = run_command("--predose {each("0.099", "11.5005")}")
-    expect run.exit_code == 2 and run.stdout == ""
-    expect run.stderr.contains("--predose") and run.stderr.contains("from 0.1 to 90")
-  })
-}
-
-test "the help describes the pre-dose" with scenarios {
-  with_tool(() => {
-    expect run_command("--help").stdout.contains("--predose ML           pour 0.1 to 90 mL")
   })
 }
