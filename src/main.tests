@@ -102,6 +102,7 @@ table Refusal    | arguments: Str                               | message: Str {
   huge           | "--weights 70000000000000000"                | "from 1 to 10000"
   fine_weight    | "--weights 80.120"                           | "up to two decimals"
   twice          | "--weights 80 --weights=81"                  | "--weights was given twice"
+  twice_apart    | "--weights 80 --weights 81"                  | "--weights was given twice"
   both           | "--weights 80 --millimoles 1.25"             | "can't be used with --millimoles"
   lone_factor    | "--factor 1"                                 | "need --weights"
   lone_blank     | "--blank 0"                                  | "need --weights"

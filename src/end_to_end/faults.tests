@@ -74,6 +74,28 @@ test "a failed calibration prints no curve and no result" {
   })
 }
 
+test "a probe whose offset is too large gets no titrant" {
+  expect_report("--probe-offset 31 --probe-noise 0", exit_code: 1, rows: 0, """
+    Delivered:  0.0000 mL (0 steps)
+    Fills:      0, with 0 steps of slack taken up
+    Time:       0 min 30 s
+    Fault:      the probe failed calibration: its offset is 31.1 mV, and must be within 30 mV
+    No result.
+    """)
+}
+
+test "a probe that starts to drift ends the test at its next reading" {
+  expect_report("--break drift --break-at 3m --probe-noise 0", exit_code: 1, rows: 0, """
+    Probe:      slope 98.4%, offset 6.1 mV
+
+    Delivered:  2.5885 mL (5177 steps)
+    Fills:      1, with 37 steps of slack taken up
+    Time:       3 min 55 s
+    Fault:      the probe never settled in the sample
+    No result.
+    """)
+}
+
 test "a dead probe ends the test, with no last check" {
   expect_report("--break freeze --break-at 3m --probe-noise 0", exit_code: 1, rows: 0, """
     Probe:      slope 98.4%, offset 6.1 mV
@@ -147,6 +169,32 @@ test "the most acid fills the beaker, with no last check" {
     Fills:      21, with 777 steps of slack taken up
     Time:       16 min 55 s
     Fault:      the probe still read below pH 11 after 100 mL, which fills the beaker: there's too much acid, or the probe has stopped responding
+    No result.
+    """)
+}
+
+test "a jump gets no result if the beaker fills before pH 11" {
+  // The jump is at 98.6 mL.
+  arguments = "--acid tartaric --millimoles 4.93 --predose 90 --probe-noise 0"
+  expect_report(arguments, exit_code: 1, rows: 0, """
+    Probe:      slope 98.4%, offset 6.1 mV
+
+    Delivered:  100.0000 mL (200000 steps)
+    Fills:      21, with 777 steps of slack taken up
+    Time:       16 min 37 s
+    Fault:      the probe still read below pH 11 after 100 mL, which fills the beaker: there's too much acid, or the probe has stopped responding
+    No result.
+    """)
+}
+
+test "boric acid runs to pH 11, and has no clear jump" {
+  expect_report("--acid boric --millimoles 0.5 --probe-noise 0", exit_code: 1, rows: 0, """
+    Probe:      slope 98.4%, offset 6.1 mV
+
+    Delivered:  5.5080 mL (11016 steps)
+    Fills:      2, with 74 steps of slack taken up
+    Time:       8 min 47 s
+    Fault:      the curve has no clear jump
     No result.
     """)
 }

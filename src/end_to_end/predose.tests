@@ -153,6 +153,42 @@ test "a slow, noisy probe fails a weak batch if the pre-dose stops short" {
     """)
 }
 
+test "a pre-dose 0.008 mL short of a sharp jump can still get a result" {
+  expect_report("--predose 12.492 --probe-noise 0", exit_code: 0, rows: 4, """
+    Probe:      slope 98.4%, offset 6.1 mV
+
+    total mL   dose mL       pH
+      0.0000              3.187
+     12.4920   12.4920    7.926
+     12.4970    0.0050    8.244
+     12.5020    0.0050    8.728
+
+    Delivered:  13.1685 mL (26337 steps)
+    Fills:      3, with 111 steps of slack taken up
+    Time:       5 min 55 s
+    Faults:     none
+    End point:  12.4995 mL (24999 steps)
+    """)
+}
+
+test "a pre-dose 0.01 mL short of a broad jump gets no result" {
+  expect_report("--millimoles 5 --predose 49.99 --probe-noise 0", exit_code: 1, rows: 4, """
+    Probe:      slope 98.4%, offset 6.1 mV
+
+    total mL   dose mL       pH
+      0.0000              2.883
+     49.9900   49.9900    8.368
+     49.9950    0.0050    8.533
+     50.0000    0.0050    8.729
+
+    Delivered:  51.1490 mL (102298 steps)
+    Fills:      11, with 407 steps of slack taken up
+    Time:       8 min 58 s
+    Fault:      the curve has no clear jump after the pre-dose: use a smaller one, or none
+    No result.
+    """)
+}
+
 // A pre-dose that passes the end point
 
 test "a pre-dose past the end point isn't reported as the end point" {

@@ -43,6 +43,38 @@ test "without limits, the lightest portion still gets an assay" {
   })
 }
 
+test "without limits, portions under 20 mg get assays, a mean and an RSD" {
+  arguments = "--acid hydrochloric --weights 1.14,19.99 --purity 98.5 --probe-noise 0"
+  expect_report(arguments, exit_code: 0, rows: 0, """
+    Portion 1 of 2: 1.14 mg
+
+    Probe:      slope 98.4%, offset 6.1 mV
+
+    Delivered:  0.8165 mL (1633 steps)
+    Fills:      1, with 37 steps of slack taken up
+    Time:       6 min 45 s
+    Faults:     none
+    End point:  0.3075 mL (615 steps)
+
+    Portion 2 of 2: 19.99 mg
+
+    Probe:      slope 98.4%, offset 6.0 mV
+
+    Delivered:  6.0640 mL (12128 steps)
+    Fills:      2, with 74 steps of slack taken up
+    Time:       8 min 50 s
+    Faults:     none
+    End point:  5.4000 mL (10800 steps)
+
+    Material:   hydrochloric acid, 36.46 g/mol
+    Titrant:    factor 1.0000, blank 0.0000 mL
+    Assay 1:    98.35%
+    Assay 2:    98.49%
+    Mean:       98.42%
+    RSD:        0.10%
+    """)
+}
+
 // Verdicts
 
 test "a batch of citric acid passes, with a factor and a blank" {
