@@ -113,22 +113,62 @@ fn find_steepest(doses: [Dose]) -> Size? {
   steepest
 }
 
-fn Dose.is_under_half_as_steep(self, peak: Dose) -> Bool {
+// Each of the next four rules is written twice under one name: as a spec function for claims, and
+// as a method for the code. Keep them apart, or one slip would change both.
+
+// It's under half as steep as the peak.
+spec fn is_much_flatter(dose: Dose, peak: Dose) -> Bool {
+  2 * height(dose) * width(peak) < height(peak) * width(dose)
+}
+
+fn Dose.is_much_flatter(self, peak: Dose) -> Bool {
   claim result == is_much_flatter(self, peak)
 
   2 * @rise() * peak.steps() < peak.rise() * @steps()
 }
 
-fn Dose.is_flatter_beyond_error(self, peak: Dose) -> Bool {
+// It would be no steeper than the peak even if it had risen 0.02 pH more.
+spec fn is_surely_flatter(dose: Dose, peak: Dose) -> Bool {
+  (height(dose) + 20) * width(peak) <= height(peak) * width(dose)
+}
+
+fn Dose.is_surely_flatter(self, peak: Dose) -> Bool {
   claim result == is_surely_flatter(self, peak)
 
   (@rise() + rise_error.units) * peak.steps() <= peak.rise() * @steps()
 }
 
-fn Dose.is_flatter_despite_lag(self, next: Dose) -> Bool {
+// It would be no steeper than the next even if 0.02 pH of that one's rise had been its own.
+spec fn is_flatter_if_read_late(dose: Dose, next: Dose) -> Bool {
+  (height(dose) + 20) * width(next) <= (height(next) - 20) * width(dose)
+}
+
+fn Dose.is_flatter_if_read_late(self, next: Dose) -> Bool {
   claim result == is_flatter_if_read_late(self, next)
 
   (@rise() + rise_error.units) * next.steps() <= (next.rise() - rise_error.units) * @steps()
+}
+
+// The pre-dose ended below pH 9, and a dose between it and the peak is surely flatter than the
+// peak. If there's only one such dose, a late reading of it can't be the reason.
+spec fn is_clear_of_predose(peak: Dose, predose: Dose, between: [Dose]) -> Bool {
+  predose.to.ph.units < 9000
+    and (any dose in between { is_surely_flatter(dose, peak) })
+    and if between is [only] { is_flatter_if_read_late(only, peak) }
+}
+
+// A pre-dose is flat on average even if the jump was inside it, and the steepest dose is then only
+// the jump's tail. So the curve has to be seen to steepen after a pre-dose. A late reading can make
+// a tail seem to, by giving one dose's rise to the next. So the pre-dose also has to end below pH
+// 9, and if the evidence is just one reading, that has to allow for being late.
+fn Dose.is_clear_of_predose(self, predose: Dose, between: [Dose]) -> Bool {
+  claim result == is_clear_of_predose(self, predose, between)
+
+  if predose.to.ph >= past_jump_ph { return false }
+  match between {
+    [only] => only.is_flatter_if_read_late(self)
+    else => between.any(dose => dose.is_surely_flatter(self))
+  }
 }
 
 // The steepest dose, and the ones on either side of it.
@@ -142,43 +182,20 @@ spec fn is_first_steepest(doses: [Dose], at: Int) -> Bool {
     and every earlier in 0..at { not is_at_least_as_steep(doses[earlier], doses[at]) }
 }
 
-spec fn is_much_flatter(dose: Dose, peak: Dose) -> Bool {
-  2 * height(dose) * width(peak) < height(peak) * width(dose)
-}
-
-// It would be no steeper than the peak even if it had risen 0.02 pH more.
-spec fn is_surely_flatter(dose: Dose, peak: Dose) -> Bool {
-  (height(dose) + 20) * width(peak) <= height(peak) * width(dose)
-}
-
-// It would be no steeper than the next even if 0.02 pH of that one's rise had been its own.
-spec fn is_flatter_if_read_late(dose: Dose, next: Dose) -> Bool {
-  (height(dose) + 20) * width(next) <= (height(next) - 20) * width(dose)
-}
-
 // The steepest dose is at this position. It raised the pH, was at most 0.05 mL, and has a dose
-// that's under half as steep somewhere on each side. If the first dose is a pre-dose, it ended
-// below pH 9, and a dose between that and the steepest is surely flatter. If there's only one such
-// dose, a late reading of it can't be the reason.
+// that's under half as steep somewhere on each side. It's also clear of any pre-dose.
 pub spec fn has_clear_jump_at(doses: [Dose], at: Int, has_predose: Bool) -> Bool {
   is_first_steepest(doses, at)
     and height(doses[at]) > 0
     and width(doses[at]) <= 100
     and (any dose in doses[..at] { is_much_flatter(dose, doses[at]) })
     and (any dose in doses[at + 1..] { is_much_flatter(dose, doses[at]) })
-    and (not has_predose or doses[0].to.ph.units < 9000)
-    and (not has_predose or any earlier in 1..at { is_surely_flatter(doses[earlier], doses[at]) })
-    and (not has_predose or at != 2 or is_flatter_if_read_late(doses[1], doses[at]))
+    and if has_predose { is_clear_of_predose(doses[at], doses[0], doses[1..at]) }
 }
 
 // Finds the steepest dose, if it's a clear jump: a small dose that raised the pH, with a much
 // flatter one somewhere on each side. A very weak acid is steepest at the very start, and a probe
 // that lurches during a large dose says little about the sample.
-//
-// A pre-dose is flat on average even if the jump was inside it, and the steepest dose is then only
-// the jump's tail. So the curve has to be seen to steepen after a pre-dose. A late reading can make
-// a tail seem to, by giving one dose's rise to the next. So the pre-dose also has to end below pH
-// 9, and if the evidence is just one reading, that has to allow for being late.
 pub fn find_jump(doses: [Dose], has_predose: Bool = false) -> Jump? {
   claim if result is some(jump) {
     doses.has(jump.peak) and every other in doses { is_at_least_as_steep(jump.peak, other) }
@@ -203,11 +220,9 @@ pub fn find_jump(doses: [Dose], has_predose: Bool = false) -> Jump? {
   peak = doses[at]
   is_clear = peak.rise() > 0
     and peak.steps() <= max_end_dose
-    and doses[..at].any(dose => dose.is_under_half_as_steep(peak))
-    and doses[at + 1..].any(dose => dose.is_under_half_as_steep(peak))
-    and (not has_predose or doses[0].to.ph < past_jump_ph)
-    and (not has_predose or doses[1..at].any(dose => dose.is_flatter_beyond_error(peak)))
-    and (not has_predose or at != 2 or doses[1].is_flatter_despite_lag(peak))
+    and doses[..at].any(dose => dose.is_much_flatter(peak))
+    and doses[at + 1..].any(dose => dose.is_much_flatter(peak))
+    and (not has_predose or peak.is_clear_of_predose(doses[0], doses[1..at]))
   if is_clear { Jump { before: doses[at - 1], peak, after: doses[at + 1] } } else { none }
 }
 

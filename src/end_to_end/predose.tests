@@ -172,6 +172,7 @@ test "a pre-dose 0.008 mL short of a sharp jump can still get a result" {
 }
 
 test "a pre-dose 0.01 mL short of a broad jump gets no result" {
+  // The jump is the second dose after it, and isn't steep enough to allow for a late reading.
   expect_report("--millimoles 5 --predose 49.99 --probe-noise 0", exit_code: 1, rows: 4, """
     Probe:      slope 98.4%, offset 6.1 mV
 
