@@ -184,19 +184,19 @@ spec fn is_first_steepest(doses: [Dose], at: Int) -> Bool {
 
 // The steepest dose is at this position. It raised the pH, was at most 0.05 mL, and has a dose
 // that's under half as steep somewhere on each side. It's also clear of any pre-dose.
-pub spec fn has_clear_jump_at(doses: [Dose], at: Int, has_predose: Bool) -> Bool {
+pub spec fn has_clear_jump_at(doses: [Dose], at: Int, starts_with_predose: Bool) -> Bool {
   is_first_steepest(doses, at)
     and height(doses[at]) > 0
     and width(doses[at]) <= 100
     and (any dose in doses[..at] { is_much_flatter(dose, doses[at]) })
     and (any dose in doses[at + 1..] { is_much_flatter(dose, doses[at]) })
-    and if has_predose { is_clear_of_predose(doses[at], doses[0], doses[1..at]) }
+    and if starts_with_predose { is_clear_of_predose(doses[at], doses[0], doses[1..at]) }
 }
 
 // Finds the steepest dose, if it's a clear jump: a small dose that raised the pH, with a much
 // flatter one somewhere on each side. A very weak acid is steepest at the very start, and a probe
 // that lurches during a large dose says little about the sample.
-pub fn find_jump(doses: [Dose], has_predose: Bool = false) -> Jump? {
+pub fn find_jump(doses: [Dose], starts_with_predose: Bool = false) -> Jump? {
   claim if result is some(jump) {
     doses.has(jump.peak) and every other in doses { is_at_least_as_steep(jump.peak, other) }
   }
@@ -204,12 +204,12 @@ pub fn find_jump(doses: [Dose], has_predose: Bool = false) -> Jump? {
   claim if result is some(jump) { width(jump.peak) <= 100 and height(jump.peak) > 0 }
 
   claim if result is none {
-    every at in 0..doses.size { not has_clear_jump_at(doses, at, has_predose) }
+    every at in 0..doses.size { not has_clear_jump_at(doses, at, starts_with_predose) }
   }
 
   claim if result is some(jump) {
     any at in 1..doses.size - 1 {
-      has_clear_jump_at(doses, at, has_predose)
+      has_clear_jump_at(doses, at, starts_with_predose)
         and jump.before == doses[at - 1]
         and jump.peak == doses[at]
         and jump.after == doses[at + 1]
@@ -222,7 +222,7 @@ pub fn find_jump(doses: [Dose], has_predose: Bool = false) -> Jump? {
     and peak.steps() <= max_end_dose
     and doses[..at].any(dose => dose.is_much_flatter(peak))
     and doses[at + 1..].any(dose => dose.is_much_flatter(peak))
-    and (not has_predose or peak.is_clear_of_predose(doses[0], doses[1..at]))
+    and (not starts_with_predose or peak.is_clear_of_predose(doses[0], doses[1..at]))
   if is_clear { Jump { before: doses[at - 1], peak, after: doses[at + 1] } } else { none }
 }
 

@@ -12,8 +12,8 @@ fn doses_of(shape: [(Int, Int)]) -> List<Dose> {
 
 fn next_after(steps: Int, rise: Int) -> Int { dose_after(doses_of([(steps, rise)])[0]) }
 
-fn end_point(shape: [(Int, Int)], has_predose: Bool = false) -> Int? {
-  find_jump(doses_of(shape), has_predose).map(jump => jump.steepest_point())
+fn end_point(shape: [(Int, Int)], starts_with_predose: Bool = false) -> Int? {
+  find_jump(doses_of(shape), starts_with_predose).map(jump => jump.steepest_point())
 }
 
 test "doses double on a flat curve, up to 1 mL" {
@@ -66,22 +66,23 @@ test "a jump inside a dose of more than 0.05 mL isn't located" {
 }
 
 test "the tail of a jump that was inside the pre-dose isn't a jump" {
-  expect end_point([(25_200, 5900), (10, 21), (20, 39), (1000, 700)], has_predose: true) is none
+  expect end_point([(25_200, 5900), (10, 21), (20, 39), (1000, 700)], starts_with_predose: true)
+    is none
 }
 
 test "the tail of a jump inside the pre-dose isn't a jump, even if a slow probe steepens it" {
-  expect end_point([(8334, 5900), (10, 4), (20, 30), (400, 200)], has_predose: true) is none
+  expect end_point([(8334, 5900), (10, 4), (20, 30), (400, 200)], starts_with_predose: true) is none
 }
 
 test "after a pre-dose, the curve has to steepen by 0.02 pH in a dose" {
   rest = [(10, 490), (20, 1000), (10, 0)]
-  expect end_point([(1000, 100), (10, 480)] + rest, has_predose: true) == 1020
-  expect end_point([(1000, 100), (10, 481)] + rest, has_predose: true) is none
+  expect end_point([(1000, 100), (10, 480)] + rest, starts_with_predose: true) == 1020
+  expect end_point([(1000, 100), (10, 481)] + rest, starts_with_predose: true) is none
 }
 
 test "a jump in the second dose after a pre-dose has to stand with 0.02 pH less of a rise" {
-  expect end_point([(1000, 100), (10, 470), (20, 1000), (10, 0)], has_predose: true) == 1011
-  expect end_point([(1000, 100), (10, 471), (20, 1000), (10, 0)], has_predose: true) is none
+  expect end_point([(1000, 100), (10, 470), (20, 1000), (10, 0)], starts_with_predose: true) == 1011
+  expect end_point([(1000, 100), (10, 471), (20, 1000), (10, 0)], starts_with_predose: true) is none
 }
 
 test "any dose between the pre-dose and the jump can show steepening, and no later one can" {
@@ -91,8 +92,8 @@ test "any dose between the pre-dose and the jump can show steepening, and no lat
 
 test "a pre-dose that ends at pH 9 or more leaves no jump, however clear the rest looks" {
   rest = [(10, 10), (10, 1000), (10, 10)]
-  expect end_point([(1000, 5999)] + rest, has_predose: true) == 1015
-  expect end_point([(1000, each(6000, 6001, 7999))] + rest, has_predose: true) is none
+  expect end_point([(1000, 5999)] + rest, starts_with_predose: true) == 1015
+  expect end_point([(1000, each(6000, 6001, 7999))] + rest, starts_with_predose: true) is none
 }
 
 test "a first dose that isn't a pre-dose can end at pH 9" {
@@ -100,7 +101,7 @@ test "a first dose that isn't a pre-dose can end at pH 9" {
 }
 
 test "a pre-dose that's the steepest dose leaves no jump" {
-  expect end_point([(200, 5900), (10, 10), (10, 200), (10, 10)], has_predose: true) is none
+  expect end_point([(200, 5900), (10, 10), (10, 200), (10, 10)], starts_with_predose: true) is none
 }
 
 test "a probe has stopped responding if it moves by under 0.005 in 5 mL, either way" {

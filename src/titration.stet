@@ -83,10 +83,16 @@ spec fn is_sized_by_method(doses: [Dose], predose: Predose?) -> Bool {
   }
 }
 
+// The dose at this position is the clear jump. A curve that has any dose at all starts with the
+// pre-dose, if one was asked for.
+spec fn is_jump_at(doses: [Dose], at: Int, predose: Predose?) -> Bool {
+  has_clear_jump_at(doses, at, starts_with_predose: predose is not none)
+}
+
 // It's in the curve's clear jump, and is interpolated from the doses beside that one.
 spec fn is_end_point_of(doses: [Dose], steps: Int, predose: Predose?) -> Bool {
   any at in 1..doses.size - 1 {
-    has_clear_jump_at(doses, at, predose is not none)
+    is_jump_at(doses, at, predose)
       and is_interpolated(steps, doses[at - 1], doses[at], doses[at + 1])
   }
 }
@@ -96,6 +102,7 @@ pub type Outcome = end_point(Size) | fault(Fault)
 
 pub data Test { record: Record, outcome: Outcome }
 
+// `predose` is the one that was asked for. A test can end before any of it is poured.
 pub fn run(predose: Predose?) -> Test {
   // The plunger never moves while the valve is turning, and never draws from the sample.
   claim before Plunger.push() { is_seated_at(:bottle) or is_seated_at(:sample) }
@@ -182,7 +189,7 @@ pub fn run(predose: Predose?) -> Test {
       or ((fault is :no_clear_jump | :no_jump_after_predose)
         and has_reached_final_ph()
         and every at in 0..result.record.doses.size {
-          not has_clear_jump_at(result.record.doses, at, predose is not none)
+          not is_jump_at(result.record.doses, at, predose)
         })
       or (fault is :too_little_sample
         and has_reached_final_ph()
@@ -266,10 +273,10 @@ pub fn run(predose: Predose?) -> Test {
   var record = Record {}
   trace_curve(edit record, predose) catch fault { return Test { record, outcome: :fault(fault) } }
 
-  // A sample that starts at pH 11 doesn't get its pre-dose.
-  has_predose = predose is not none and not record.doses.is_empty()
-  jump = curve.find_jump(record.doses, has_predose) else {
-    fault: Fault = if has_predose { :no_jump_after_predose } else { :no_clear_jump }
+  // A pre-dose that was asked for isn't poured into a sample that starts at pH 11.
+  starts_with_predose = predose is not none and not record.doses.is_empty()
+  jump = curve.find_jump(record.doses, starts_with_predose) else {
+    fault: Fault = if starts_with_predose { :no_jump_after_predose } else { :no_clear_jump }
     return Test { record, outcome: :fault(fault) }
   }
 
@@ -333,13 +340,12 @@ fn trace_curve(edit record: Record, predose: Predose?) {
   var latest = measure(calibration, record.burette.delivered)
   record.start = latest
 
-  var wanted: Size = predose?.steps else curve.min_dose  // Nothing is known of the slope yet.
   while latest.ph < final_ph {
     invariant record.burette.is_ready() and not has_drive_failed()
     invariant record.burette.fills == fills_completed()
     invariant record.burette.is_confirmed_so_far()
     invariant record.burette.fills > 0 or record.doses.is_empty()
-    invariant latest.steps == record.burette.delivered and wanted > 0
+    invariant latest.steps == record.burette.delivered
     invariant record.burette.delivered == steps_into_sample()
     invariant record.readings() == readings_taken() and record.is_unbroken()
     invariant record.start is not none and record.readings().last() == latest
@@ -347,25 +353,32 @@ fn trace_curve(edit record: Record, predose: Predose?) {
     invariant electrode.read_settled never failed
     invariant is_sized_by_method(record.doses, predose)
     invariant every at in 0..record.doses.size - 1 { not is_unresponsive_at(record.doses, at) }
-    invariant wanted == size_at(record.doses, record.doses.size, predose)
 
     if curve.has_stopped_responding(record.doses) { fail Fault.stopped_responding }
     room = beaker_room - record.burette.delivered
     if room <= 0 { fail Fault.beaker_full }
-    record.burette.dispense(min(wanted, room))
+    record.burette.dispense(min(next_dose(record.doses, predose), room))
 
     dose = Dose { from: latest, to: measure(calibration, record.burette.delivered) }
     record.doses.push(dose)
     latest = dose.to
-
-    // A pre-dose's slope says nothing of the curve where it ends.
-    was_predose = predose is not none and record.doses.size == 1
-    wanted = if was_predose { curve.min_dose } else { curve.dose_after(dose) }
   }
 
   record.burette.check_last_syringe()
   prove if record.burette.fills > 0 { switch_shows(is_full: true) }
   prove if record.burette.fills > 0 { is_every_syringe_confirmed() }
+}
+
+// Returns the steps that the method wants to pour after these doses.
+fn next_dose(doses: [Dose], predose: Predose?) -> Size {
+  claim result == size_at(doses, doses.size, predose) and result > 0
+
+  match (doses, predose) {
+    ([], some(asked_for)) => asked_for.steps
+    // No slope is known at the start, and a pre-dose's says nothing of the curve where it ends.
+    ([], none) | ([_], some(_)) => curve.min_dose
+    ([.., latest], _) => curve.dose_after(latest)
+  }
 }
 
 fn measure(calibration: Calibration, steps: Size) -> Point {

@@ -357,7 +357,7 @@ test "the most jump-like curves that have been found after a pre-dose give no re
   setup = Setup { sample: Sample { acid, millimoles }, probe_lag: lag, probe_noise: noise, seed }
   test = run_on(setup, Predose { steps })
   expect test.outcome == :fault(:no_jump_after_predose)
-  expect curve.find_jump(test.record.doses, has_predose: false) is not none
+  expect curve.find_jump(test.record.doses, starts_with_predose: false) is not none
 }
 
 test "a pre-dose doesn't give boric acid a jump" (
