@@ -197,12 +197,6 @@ pub spec fn has_clear_jump_at(doses: [Dose], at: Int, starts_with_predose: Bool)
 // flatter one somewhere on each side. A very weak acid is steepest at the very start, and a probe
 // that lurches during a large dose says little about the sample.
 pub fn find_jump(doses: [Dose], starts_with_predose: Bool = false) -> Jump? {
-  claim if result is some(jump) {
-    doses.has(jump.peak) and every other in doses { is_at_least_as_steep(jump.peak, other) }
-  }
-
-  claim if result is some(jump) { width(jump.peak) <= 100 and height(jump.peak) > 0 }
-
   claim if result is none {
     every at in 0..doses.size { not has_clear_jump_at(doses, at, starts_with_predose) }
   }

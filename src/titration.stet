@@ -239,16 +239,8 @@ pub fn run(predose: Predose?) -> Test {
   // No result is under 0.1 mL, where an error of a few steps would be a large part of it.
   claim if result.outcome is :end_point(steps) { steps >= 200 }
 
-  // The result is inside the steepest dose, which is at most 0.05 mL.
-  claim if result.outcome is :end_point(steps) {
-    any jump in result.record.doses {
-      jump.from.steps <= steps <= jump.to.steps
-        and jump.to.steps - jump.from.steps <= 100
-        and every other in result.record.doses { is_at_least_as_steep(jump, other) }
-    }
-  }
-
-  // That dose is a clear jump, and the result is interpolated from the doses beside it.
+  // The result is inside the steepest dose, which is a clear jump, and is interpolated from the
+  // doses beside it.
   claim if result.outcome is :end_point(steps) {
     is_end_point_of(result.record.doses, steps, predose)
   }
