@@ -9,6 +9,8 @@ import ./fault { Fault }
 import ./hardware { Plunger, Probe, Valve, steps_per_ml }
 import ./predose { Predose }
 
+part titration_spec
+
 // By this pH, the jump of any acid that's strong enough to titrate is well behind.
 pub const final_ph: Ph = 11
 
@@ -24,77 +26,6 @@ pub data Record {
   start: Point? = none,
   doses: List<Dose> = [],
   burette: Burette = Burette.new(),
-}
-
-// The points of the curve, in the order that they're printed.
-pub spec fn Record.readings(self) -> [Point] {
-  if @start is some(start) { [start] + @doses.map(dose => dose.to) } else { [] }
-}
-
-// The first dose starts at the first reading, and each other one where the dose before it ended.
-pub spec fn Record.is_unbroken(self) -> Bool {
-  every at, dose in @doses {
-    if at == 0 { @start == dose.from } else { @doses[at - 1].to == dose.from }
-  }
-}
-
-// Every reading of the sample so far, in the order that they were taken.
-spec fn readings_taken() -> [Point] { measure.calls.filter_map(call => call.result) }
-
-// The latest reading is at least pH 11, and nothing has been added since.
-spec fn has_reached_final_ph() -> Bool {
-  last measure returned latest and latest.ph >= 11 and latest.steps == steps_into_sample()
-}
-
-// The curve's last reading is below pH 11, and shows that the probe has stopped responding.
-spec fn ends_unresponsive(doses: [Dose]) -> Bool {
-  is_unresponsive_at(doses, doses.size - 1) and doses[doses.size - 1].to.ph < 11
-}
-
-// A driver failed with this fault, or the probe has stopped responding, or else the beaker is full
-// and the sample is still below pH 11.
-spec fn has_met(fault: Fault, doses: [Dose]) -> Bool {
-  (electrode.calibrate failed fault)
-    or (measure failed fault)
-    or (Burette.dispense failed fault)
-    or (Burette.check_last_syringe failed fault)
-    or (fault is :stopped_responding and ends_unresponsive(doses))
-    or (fault is :beaker_full
-      and last measure returned latest
-      and latest.ph < 11
-      and latest.steps == 200_000)
-}
-
-// Any pre-dose comes first, and then the smallest dose. Each other is sized from the one before.
-spec fn size_at(doses: [Dose], at: Int, predose: Predose?) -> Int {
-  if at == 0 {
-    predose?.steps else 10
-  } else if at == 1 and predose is not none {
-    10
-  } else {
-    curve.dose_after(doses[at - 1])
-  }
-}
-
-// Each dose has that size, unless it's cut short to fit the beaker.
-spec fn is_sized_by_method(doses: [Dose], predose: Predose?) -> Bool {
-  every at, dose in doses {
-    dose.to.steps == min(dose.from.steps + size_at(doses, at, predose), 200_000)
-  }
-}
-
-// The dose at this position is the clear jump. A curve that has any dose at all starts with the
-// pre-dose, if one was asked for.
-spec fn is_jump_at(doses: [Dose], at: Int, predose: Predose?) -> Bool {
-  has_clear_jump_at(doses, at, starts_with_predose: predose is not none)
-}
-
-// It's in the curve's clear jump, and is interpolated from the doses beside that one.
-spec fn is_end_point_of(doses: [Dose], steps: Int, predose: Predose?) -> Bool {
-  any at in 1..doses.size - 1 {
-    is_jump_at(doses, at, predose)
-      and is_interpolated(steps, doses[at - 1], doses[at], doses[at + 1])
-  }
 }
 
 // An end point is a number of steps into the sample.
@@ -193,7 +124,9 @@ pub fn run(predose: Predose?) -> Test {
         })
       or (fault is :too_little_sample
         and has_reached_final_ph()
-        and any steps in 0..200 { is_end_point_of(result.record.doses, steps, predose) })
+        and any steps in 0..smallest_result {
+          is_end_point_of(result.record.doses, steps, predose)
+        })
   }
 
   // A curve with no clear jump is blamed on the pre-dose just when one was poured.
@@ -214,7 +147,7 @@ pub fn run(predose: Predose?) -> Test {
   }
 
   // The beaker never overflows.
-  claim steps_into_sample() <= 200_000
+  claim steps_into_sample() <= full_beaker
 
   // A probe that fails calibration, or never settles, gives no result. Nor is the sample spoiled
   // before the probe has passed.
@@ -237,7 +170,7 @@ pub fn run(predose: Predose?) -> Test {
   }
 
   // No result is under 0.1 mL, where an error of a few steps would be a large part of it.
-  claim if result.outcome is :end_point(steps) { steps >= 200 }
+  claim if result.outcome is :end_point(steps) { steps >= smallest_result }
 
   // The result is inside the steepest dose, which is a clear jump, and is interpolated from the
   // doses beside it.
@@ -247,7 +180,7 @@ pub fn run(predose: Predose?) -> Test {
 
   // The pre-dose's own volume can't pass for the result, which is at least 0.005 mL beyond it.
   claim if predose is some(given) and result.outcome is :end_point(steps) {
-    steps >= given.steps + 10
+    steps >= given.steps + smallest_dose
   }
 
   // Nor can the tail of a jump that it passed, where no dose is steeper than the first.
@@ -307,7 +240,7 @@ fn trace_curve(edit record: Record, predose: Predose?) {
       and record.doses[record.doses.size - 1].to.steps == steps_into_sample()
   }
 
-  claim record.burette.delivered == steps_into_sample() <= 200_000
+  claim record.burette.delivered == steps_into_sample() <= full_beaker
   claim every dose in record.doses { measure returned dose.from and measure returned dose.to }
   claim record.burette.fills == fills_completed()
   claim if succeeds { record.burette.pushes_counted() == Plunger.push.calls.size }
