@@ -35,6 +35,8 @@ pub data Test { record: Record, outcome: Outcome }
 
 // `predose` is the one that was asked for. A test can end before any of it is poured.
 pub fn run(predose: Predose?) -> Test {
+  // ---- The valve and the plunger ----
+
   // The plunger never moves while the valve is turning, and never draws from the sample.
   claim before Plunger.push() { is_seated_at(:bottle) or is_seated_at(:sample) }
   claim before Plunger.pull() { is_seated_at(:bottle) }
@@ -62,6 +64,11 @@ pub fn run(predose: Predose?) -> Test {
   claim before burette.push_into_sample() { not has_drive_failed() }
   claim every Burette.dispense(_, _) failed fault { result.outcome == :fault(fault) }
 
+  // A result leaves the valve at rest, so that another test can follow.
+  claim if result.outcome is :end_point(_) { is_seated_at(:bottle) }
+
+  // ---- The count ----
+
   // The total is exactly the steps that reached the sample, and so is each point of the curve.
   claim result.record.burette.delivered == steps_into_sample()
   claim before measure(_, steps) { steps == steps_into_sample() }
@@ -75,11 +82,11 @@ pub fn run(predose: Predose?) -> Test {
     result.record.burette.pushes_counted() == Plunger.push.calls.size
   }
 
+  // The beaker never overflows.
+  claim steps_into_sample() <= full_beaker
+
   // There's no result unless the plunger's return has confirmed the count of every syringe.
   claim if result.outcome is :end_point(_) { is_every_syringe_confirmed() }
-
-  // A result leaves the valve at rest, so that another test can follow.
-  claim if result.outcome is :end_point(_) { is_seated_at(:bottle) }
 
   // Each return is compared with the pushes that were really made, so a sound motor isn't blamed.
   claim before Burette.return_to_full(counted) { counted.is_confirmed_so_far() }
@@ -94,60 +101,7 @@ pub fn run(predose: Predose?) -> Test {
   claim before Burette.refill(_) { Burette.check_last_syringe never called }
   claim before burette.push_into_sample() { Burette.check_last_syringe never called }
 
-  // The curve has every reading, in order, and nothing else, even after a fault.
-  claim result.record.readings() == readings_taken() and result.record.is_unbroken()
-
-  // A reading that no liquid could give is never taken for a pH, where it could pass for the jump.
-  claim every measure(_, _) returned point { 0 <= point.ph <= 14 }
-
-  // Each dose on the curve has the size that the method gives it.
-  claim is_sized_by_method(result.record.doses, predose)
-
-  // A pre-dose is never cut short to fit, or split by a reading. Its point counts from the start.
-  claim if predose is some(given) and result.record.doses.first() is some(first) {
-    first.from.steps == 0 and first.to.steps == given.steps
-  }
-
-  // Each dose follows a fresh reading below pH 11.
-  claim before Burette.dispense(_, _) {
-    last measure returned latest and latest.ph < 11 and latest.steps == steps_into_sample()
-  }
-
-  // It carries on to pH 11, and gives up only for a fault that really happened.
-  claim if result.outcome is :end_point(_) { has_reached_final_ph() }
-  claim if result.outcome is :fault(fault) {
-    has_met(fault, result.record.doses)
-      or ((fault is :no_clear_jump | :no_jump_after_predose)
-        and has_reached_final_ph()
-        and every at in 0..result.record.doses.size {
-          not is_jump_at(result.record.doses, at, predose)
-        })
-      or (fault is :too_little_sample
-        and has_reached_final_ph()
-        and any steps in 0..smallest_result {
-          is_end_point_of(result.record.doses, steps, predose)
-        })
-  }
-
-  // A curve with no clear jump is blamed on the pre-dose just when one was poured.
-  claim if result.outcome is :fault(:no_clear_jump | :no_jump_after_predose) {
-    (result.outcome is :fault(:no_jump_after_predose))
-      == (predose is not none and steps_into_sample() > 0)
-  }
-
-  // The curve never goes on past a reading that shows that the probe has stopped responding.
-  claim every at in 0..result.record.doses.size - 1 {
-    not is_unresponsive_at(result.record.doses, at)
-  }
-
-  // That's then the fault, even if the beaker is full, and nothing more is poured.
-  claim if ends_unresponsive(result.record.doses) {
-    result.outcome == :fault(:stopped_responding)
-      and result.record.doses[result.record.doses.size - 1].to.steps == steps_into_sample()
-  }
-
-  // The beaker never overflows.
-  claim steps_into_sample() <= full_beaker
+  // ---- The probe ----
 
   // A probe that fails calibration, or never settles, gives no result. Nor is the sample spoiled
   // before the probe has passed.
@@ -169,13 +123,56 @@ pub fn run(predose: Predose?) -> Test {
     electrode.calibrate returned calibration
   }
 
-  // No result is under 0.1 mL, where an error of a few steps would be a large part of it.
-  claim if result.outcome is :end_point(steps) { steps >= smallest_result }
+  // A reading that no liquid could give is never taken for a pH, where it could pass for the jump.
+  claim every measure(_, _) returned point { 0 <= point.ph <= 14 }
+
+  // The curve never goes on past a reading that shows that the probe has stopped responding.
+  claim every at in 0..result.record.doses.size - 1 {
+    not is_unresponsive_at(result.record.doses, at)
+  }
+
+  // That's then the fault, even if the beaker is full, and nothing more is poured.
+  claim if ends_unresponsive(result.record.doses) {
+    result.outcome == :fault(:stopped_responding)
+      and result.record.doses[result.record.doses.size - 1].to.steps == steps_into_sample()
+  }
+
+  // ---- The curve ----
+
+  // The curve has every reading, in order, and nothing else, even after a fault.
+  claim result.record.readings() == readings_taken() and result.record.is_unbroken()
+
+  // Each dose on the curve has the size that the method gives it.
+  claim is_sized_by_method(result.record.doses, predose)
+
+  // Each dose follows a fresh reading below pH 11.
+  claim before Burette.dispense(_, _) {
+    last measure returned latest and latest.ph < 11 and latest.steps == steps_into_sample()
+  }
+
+  // ---- The outcome ----
+
+  // It carries on to pH 11, and gives up only for a fault that really happened.
+  claim if result.outcome is :end_point(_) { has_reached_final_ph() }
+  claim if result.outcome is :fault(fault) {
+    has_met(fault, result.record.doses)
+      or (has_reached_final_ph() and is_fault_of_curve(fault, result.record.doses, predose))
+  }
 
   // The result is inside the steepest dose, which is a clear jump, and is interpolated from the
   // doses beside it.
   claim if result.outcome is :end_point(steps) {
     is_end_point_of(result.record.doses, steps, predose)
+  }
+
+  // No result is under 0.1 mL, where an error of a few steps would be a large part of it.
+  claim if result.outcome is :end_point(steps) { steps >= smallest_result }
+
+  // ---- The pre-dose ----
+
+  // A pre-dose is never cut short to fit, or split by a reading. Its point counts from the start.
+  claim if predose is some(given) and result.record.doses.first() is some(first) {
+    first.from.steps == 0 and first.to.steps == given.steps
   }
 
   // The pre-dose's own volume can't pass for the result, which is at least 0.005 mL beyond it.
@@ -193,6 +190,12 @@ pub fn run(predose: Predose?) -> Test {
   // A sample that read pH 9 or more just after its pre-dose has no result, whatever followed.
   claim if predose is not none and result.outcome is :end_point(_) {
     result.record.readings().get(1) is some(after) and after.ph < 9
+  }
+
+  // A curve with no clear jump is blamed on the pre-dose just when one was poured.
+  claim if result.outcome is :fault(:no_clear_jump | :no_jump_after_predose) {
+    (result.outcome is :fault(:no_jump_after_predose))
+      == (predose is not none and steps_into_sample() > 0)
   }
 
   var record = Record {}

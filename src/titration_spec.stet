@@ -77,3 +77,14 @@ spec fn is_end_point_of(doses: [Dose], steps: Int, predose: Predose?) -> Bool {
       and is_interpolated(steps, doses[at - 1], doses[at], doses[at + 1])
   }
 }
+
+// The curve has no clear jump, or its end point is too small, and the fault says which.
+spec fn is_fault_of_curve(fault: Fault, doses: [Dose], predose: Predose?) -> Bool {
+  match fault {
+    :no_clear_jump | :no_jump_after_predose => every at in 0..doses.size {
+      not is_jump_at(doses, at, predose)
+    }
+    :too_little_sample => any steps in 0..smallest_result { is_end_point_of(doses, steps, predose) }
+    else => false
+  }
+}
