@@ -18,12 +18,7 @@ pub data Range { low: Figure, high: Figure } where low.places == high.places
 pub data Limits { range: Range, max_rsd: Percent }
 
 // What the analyst knows of the material and the titrant, and asks of the batch.
-pub data Method {
-  acid: Acid = :acetic,
-  factor: Factor = 1,
-  blank: Blank = 0,
-  limits: Limits? = none,
-}
+pub data Method { acid: Acid, factor: Factor = 1, blank: Blank = 0, limits: Limits? = none }
 
 fn Method.places(self) -> Places { @limits?.range.low.places else 2 }
 

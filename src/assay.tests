@@ -16,13 +16,13 @@ test "10 mL of titrant is a millimole of protons, for each acid" {
 
 test "the factor scales the assay" {
   titer = Titer { weight: 60.05, beyond_blank: 10 }
-  expect shown(summarize(Method { factor: 1.0023 }, [titer]).assays) == "100.23"
+  expect shown(summarize(Method { acid: :acetic, factor: 1.0023 }, [titer]).assays) == "100.23"
 }
 
 test "the mean and the RSD come from the unrounded assays" {
   // These are 0.104% and 0.114%. Once rounded, their RSD would be 6.73%.
   titers = [Titer { weight: 6005, beyond_blank: 1.04 }, Titer { weight: 6005, beyond_blank: 1.14 }]
-  summary = summarize(Method {}, titers)
+  summary = summarize(Method { acid: :acetic }, titers)
   agreement = summary.agreement else panic("no mean")
   expect shown(summary.assays + [agreement.mean, agreement.rsd]) == "0.10 0.11 0.11 6.49"
 }
@@ -48,7 +48,7 @@ fn judged(low: Str, high: Str, max_rsd: Percent, assays: [Int]) -> Summary {
   }
 
   titers = assays.map(units => Titer { weight: 60.05, beyond_blank: Milliliters.units(units) })
-  summarize(Method { limits: Limits { range, max_rsd } }, titers)
+  summarize(Method { acid: :acetic, limits: Limits { range, max_rsd } }, titers)
 }
 
 test "the printed assay is judged, and one that equals a limit passes" {

@@ -21,17 +21,21 @@ type Offset = F64 where -1000.0 <= it <= 1000.0, "must be from -1000 to 1000"
 type Noise = F64 where 0.0 <= it <= 1000.0, "must be from 0 to 1000"
 type Wait = Duration where it >= 0s, "can't be negative"
 
+// The simulation's defaults. The help prints most of them by itself, but it can't for an optional
+// field, so a test checks the ones that are written out in the comments below.
+const usual = Setup {}
+
 // Titrates an acid in 50 mL of water with 0.1 mol/L sodium hydroxide, on a simulated instrument.
 data Options {
-  acid: Acid = :acetic,  // what the sample is
+  acid: Acid = usual.sample.acid,  // what the sample is
   millimoles: Millimoles?,  // how much of it there is (1.25 by default)
   predose: Predose?,  // pour 0.1 to 90 mL as the first dose, stopping short of the end point
-  slack: Size = 37,  // the play in the syringe's gears
-  probe_slope: Percent = 98.5,  // the probe's sensitivity, against the ideal
-  probe_offset: Offset = 6.0,  // its reading at pH 7
-  probe_lag: Wait = 1.5s,  // the time constant of its response
-  probe_noise: Noise = 0.03,  // the standard deviation of its readings
-  seed: Int = 1,  // chooses the noise
+  slack: Size = usual.slack,  // the play in the syringe's gears
+  probe_slope: Percent = usual.probe_slope,  // the probe's sensitivity, against the ideal
+  probe_offset: Offset = usual.probe_offset,  // its reading at pH 7
+  probe_lag: Wait = usual.probe_lag,  // the time constant of its response
+  probe_noise: Noise = usual.probe_noise,  // the standard deviation of its readings
+  seed: Int = usual.seed,  // chooses the noise
   breakdown: Breakdown?,  // make something go wrong
   breaks_at: Wait?,  // how far into the test or series it does, if not from the start
   weights: Weights?,  // assay up to six portions of these weights, in place of --millimoles
@@ -80,10 +84,11 @@ fn read_options() -> Options {
 }
 
 fn Options.method(self) -> Method {
+  plain = Method { acid: @acid }
   Method {
-    acid: @acid,
-    factor: @factor?.value else 1,
-    blank: @blank?.value else 0,
+    ..plain,
+    factor: @factor?.value else plain.factor,
+    blank: @blank?.value else plain.blank,
     limits: @limits.map(range => Limits { range: range.value, max_rsd: @max_rsd?.value else 0.5 }),
   }
 }
@@ -105,7 +110,7 @@ fn Options.rack(self) -> List<Sample> {
 
 fn Options.setup(self) -> Setup {
   Setup {
-    sample: Sample { acid: @acid, millimoles: @millimoles else 1.25 },
+    sample: Sample { acid: @acid, millimoles: @millimoles else usual.sample.millimoles },
     rack: @rack(),
     slack: @slack,
     probe_slope: @probe_slope,
@@ -114,7 +119,7 @@ fn Options.setup(self) -> Setup {
     probe_noise: @probe_noise,
     seed: @seed,
     breakdown: @breakdown,
-    breaks_at: @breaks_at else 0s,
+    breaks_at: @breaks_at else usual.breaks_at,
   }
 }
 

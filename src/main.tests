@@ -38,6 +38,22 @@ test "the help gives the least weight for a verdict" with scenarios {
   })
 }
 
+test "each default that the help writes out is the one that's used" with scenarios {
+  (others, option, value) = each(
+    ("", "--millimoles", "1.25"),
+    ("--weights 6", "--factor", "1"),
+    ("--weights 6", "--blank", "0"),
+    ("--weights 6", "--purity", "100"),
+    ("--weights 20 --limits 99,101", "--max-rsd", "0.5"),
+  )
+
+  with_tool(() => {
+    lines = run_command("--help").stdout.lines()
+    expect lines.any(line => line.contains(option) and line.ends_with("({value} by default)"))
+    expect run_command(others) == run_command("{others} {option} {value}")
+  })
+}
+
 // Options that are accepted
 
 test "the seed chooses the noise" with scenarios {

@@ -18,7 +18,7 @@ fn run_on(setup: Setup, blank: Blank = 0, predose: Predose? = none) -> Series {
   var bench = Bench.new(setup)
   series = with Plunger, Valve, Probe, Delay, Rack = edit bench {
     earlier = Rack.load.calls.size  // A test may run several series.
-    done = run(Method { blank }, setup.rack.map(_ => Weight(30)), predose)
+    done = run(Method { acid: :acetic, blank }, setup.rack.map(_ => Weight(30)), predose)
     expect Rack.load.calls[earlier..].map(call => Int(call.args.position))
       == List.filled_by(done.portions.size, at => at)
     done
@@ -100,7 +100,10 @@ test "a breakdown, at any time, ends the series or leaves every result right" (
 
 test "each assay comes from its own portion's end point and weight" {
   var bench = Bench.new(Setup { rack: samples([0.05, 0.1]), probe_noise: 0.0 })
-  series = with Plunger, Valve, Probe, Delay, Rack = edit bench { run(Method {}, [6, 3], none) }
+  series = with Plunger, Valve, Probe, Delay, Rack = edit bench {
+    run(Method { acid: :acetic }, [6, 3], none)
+  }
+
   expect series.portions.map(portion => portion.test.outcome) == [:end_point(999), :end_point(2001)]
   :assayed(summary) = series.ending else panic("no assay")
   expect summary.assays.map(figure => "{figure}") == ["49.99", "200.27"]

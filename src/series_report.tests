@@ -14,7 +14,7 @@ test "each portion's report has a heading, and the last is followed by why the s
     Portion { weight: 80.12, test, elapsed: 1m },
     Portion { weight: 9, test, elapsed: 2m },
   ]
-  expect render(Method {}, Series { portions, ending }, listed: 3)
+  expect render(Method { acid: :acetic }, Series { portions, ending }, listed: 3)
     == "Portion 1 of 3: 80.12 mg\n\n{report.render(test, 1m)}\n"
       + "Portion 2 of 3: 9.00 mg\n\n{report.render(test, 2m)}\n"
       + "No assay: portion 2 {reason}.\n"
@@ -40,7 +40,10 @@ test "one portion has no mean or RSD, but has its limits and a verdict" {
 
 test "without limits, the summary stops at the RSD" {
   titers = [Titer { weight: 60.05, beyond_blank: 9.9 }, Titer { weight: 60.05, beyond_blank: 10.1 }]
-  expect describe_summary(Method {}, assay.summarize(Method {}, titers)) == """
+  expect describe_summary(
+    Method { acid: :acetic },
+    assay.summarize(Method { acid: :acetic }, titers),
+  ) == """
     Material:   acetic acid, 60.05 g/mol
     Titrant:    factor 1.0000, blank 0.0000 mL
     Assay 1:    99.00%
