@@ -160,6 +160,14 @@ test "a wrong option for a series is named, and nothing runs" with scenarios {
   })
 }
 
+test "both messages for a light portion give the limit that's enforced" with scenarios {
+  words = "a verdict needs at least {series_options.min_judged_mg} mg in each portion"
+  weight = each("0.99", "1")
+  with_tool(() => {
+    expect run_command("--weights {weight} --limits 99,101").stderr.contains(words)
+  })
+}
+
 test "a tiny portion doesn't pass a weak batch" with scenarios {
   with_tool(() => {
     run = run_command("--acid hydrochloric --weights 1.14 --purity 98.5 --limits 99.0,101.0")

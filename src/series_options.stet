@@ -3,6 +3,11 @@ import ./assay { Blank, Factor, Milligrams, Percent, Range, Ratio, Weight }
 import ./figure { Figure, read_decimal }
 import ./volume { Milliliters }
 
+// A lighter portion takes so little titrant that its assay is too rough for a verdict. The help
+// and the message of Options, in main.stet, can only be literal text, so they write this number
+// out.
+pub const min_judged_mg = 20
+
 pub data Weights { each: List<Weight> } where 1 <= each.size <= 6
 pub data Purities { each: List<F64> }
 pub data GivenFactor { value: Factor }
@@ -11,8 +16,9 @@ pub data GivenRange { value: Range }
 pub data GivenRsd { value: Percent }
 
 pub Weights is Shown, FromText {
+  // This repeats a verdict's limit, since a weight under 1 mg is refused before --limits is known.
   misfit = "must be one to six weights, each from 1 to 10000 with up to two decimals, "
-    + "and a verdict needs at least 20 mg in each portion"
+    + "and a verdict needs at least {min_judged_mg} mg in each portion"
 
   fn text(self) -> Text { @each.map(weight => "{weight}").join(",") }
 
@@ -23,8 +29,7 @@ pub Weights is Shown, FromText {
   }
 }
 
-// A lighter portion takes so little titrant that its assay is too rough for a verdict.
-pub fn Weights.can_be_judged(self) -> Bool { @each.all(weight => weight >= 20) }
+pub fn Weights.can_be_judged(self) -> Bool { @each.all(weight => weight >= min_judged_mg) }
 
 pub Purities is Shown, FromText {
   misfit = "must be one or more figures from 0 to 110"

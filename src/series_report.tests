@@ -40,10 +40,8 @@ test "one portion has no mean or RSD, but has its limits and a verdict" {
 
 test "without limits, the summary stops at the RSD" {
   titers = [Titer { weight: 60.05, beyond_blank: 9.9 }, Titer { weight: 60.05, beyond_blank: 10.1 }]
-  expect describe_summary(
-    Method { acid: :acetic },
-    assay.summarize(Method { acid: :acetic }, titers),
-  ) == """
+  method = Method { acid: :acetic }
+  expect describe_summary(method, assay.summarize(method, titers)) == """
     Material:   acetic acid, 60.05 g/mol
     Titrant:    factor 1.0000, blank 0.0000 mL
     Assay 1:    99.00%
