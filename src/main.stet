@@ -13,10 +13,10 @@ import ./report
 import ./series { Ending }
 import ./series_options { GivenBlank, GivenFactor, GivenRange, GivenRsd, Purities, Weights }
 import ./series_report
-import ./titration
+import ./titration { Outcome }
 
 type Millimoles = F64 where 0.0 <= it <= 500.0, "must be from 0 to 500"
-type Percent = F64 where 0.0 <= it <= 200.0, "must be from 0 to 200"
+type Slope = F64 where 0.0 <= it <= 200.0, "must be from 0 to 200"
 type Offset = F64 where -1000.0 <= it <= 1000.0, "must be from -1000 to 1000"
 type Noise = F64 where 0.0 <= it <= 1000.0, "must be from 0 to 1000"
 type Wait = Duration where it >= 0s, "can't be negative"
@@ -31,7 +31,7 @@ data Options {
   millimoles: Millimoles?,  // how much of it there is (1.25 by default)
   predose: Predose?,  // pour 0.1 to 90 mL as the first dose, stopping short of the end point
   slack: Size = usual.slack,  // the play in the syringe's gears
-  probe_slope: Percent = usual.probe_slope,  // the probe's sensitivity, against the ideal
+  probe_slope: Slope = usual.probe_slope,  // the probe's sensitivity, against the ideal
   probe_offset: Offset = usual.probe_offset,  // its reading at pH 7
   probe_lag: Wait = usual.probe_lag,  // the time constant of its response
   probe_noise: Noise = usual.probe_noise,  // the standard deviation of its readings
@@ -199,20 +199,22 @@ fn main() -> u8 {
 
     return print_report(
       series_report.render(method, done, listed.each.size),
-      exit_code_for(done.ending),
+      exit_code_for_series(done.ending),
     )
   }
 
   test = with Plunger, Valve, Probe, Delay = edit bench { titration.run(options.predose) }
-  code: u8 = match test.outcome {
+  print_report(report.render(test, bench.elapsed), exit_code_for_test(test.outcome))
+}
+
+fn exit_code_for_test(outcome: Outcome) -> u8 {
+  match outcome {
     :end_point(_) => 0
     :fault(_) => 1
   }
-
-  print_report(report.render(test, bench.elapsed), code)
 }
 
-fn exit_code_for(ending: Ending) -> u8 {
+fn exit_code_for_series(ending: Ending) -> u8 {
   match ending {
     :no_result | :too_near_blank => 1
     :assayed(summary) => match summary.verdict {
