@@ -1,13 +1,12 @@
 import ./assay { Blank, Factor }
 import ./bench { Bench, Breakdown, Setup }
 import ./chemistry { Acid, Sample }
+import ./fixtures { Lag, Slack, expect_end_point, sample_of }
 import ./hardware { Plunger, Probe, Valve }
 
-type Slack = Int where 0 <= it <= 200
 type Seconds = Int where 0 <= it <= 2100
 type Micromoles = Int where 20 <= it <= 2700
 type Heavy = Int where 1000 <= it <= 10_000  // Milligrams.
-type Lag = Int where 0 <= it <= 8000         // Milliseconds.
 
 fn samples(millimoles: [F64]) -> List<Sample> {
   millimoles.map(amount => Sample { millimoles: amount })
@@ -30,17 +29,11 @@ fn run_on(setup: Setup, blank: Blank = 0, predose: Predose? = none) -> Series {
   series
 }
 
-// The answer has to be within 0.01 mL.
-fn expect_end_point(portion: Portion, true_steps: Int) {
-  :end_point(steps) = portion.test.outcome else panic("no result: {portion.test.outcome}")
-  expect (steps - true_steps).abs() <= 20
-}
-
 test "each portion has its own end point and totals, whatever the slack" (slack: Slack, seed: u8) {
   series = run_on(Setup { rack: samples([0.6, 0.1, 1.1]), slack, seed })
   expect series.ending is :assayed(_)
   for at, (steps, fills) in [(12_000, 2), (2000, 1), (22_000, 3)] {
-    expect_end_point(series.portions[at], steps)
+    expect_end_point(series.portions[at].test, steps)
     burette = series.portions[at].test.record.burette
     expect burette.fills == fills and burette.slack_taken_up == fills * slack
   }
@@ -49,7 +42,7 @@ test "each portion has its own end point and totals, whatever the slack" (slack:
 test "each beaker has room for 100 mL of its own" {
   series = run_on(Setup { rack: samples([9.0, 9.0, 20.0, 1.0]) })
   expect series.ending == :no_result and series.portions.size == 3
-  expect_end_point(series.portions[1], 180_000)
+  expect_end_point(series.portions[1].test, 180_000)
   expect series.portions[2].test.outcome == :fault(:beaker_full)
   expect series.portions[2].test.record.burette.delivered == 200_000
 }
@@ -91,7 +84,7 @@ test "a breakdown, at any time, ends the series or leaves every result right" (
     if series.ending == :no_result and at == series.portions.size - 1 {
       expect portion.test.outcome is :fault(_)
     } else {
-      expect_end_point(portion, 10_000 + 2000 * at)
+      expect_end_point(portion.test, 10_000 + 2000 * at)
     }
   }
 
@@ -116,8 +109,7 @@ test "the end point is where the chemistry says, with any factor and blank" (
   blank: Blank,
   seed: u8,
 ) {
-  millimoles = F64(micromoles) / 1000.0
-  sample = Sample { acid, millimoles, factor: F64(factor), blank_ml: F64(blank) }
+  sample = Sample { ..sample_of(acid, micromoles), factor: F64(factor), blank_ml: F64(blank) }
   series = run_on(Setup { rack: [sample, sample], seed }, blank)
   if acid is :boric {
     // Its only jump is the blank's, which mustn't be taken for the acid's.
@@ -125,10 +117,10 @@ test "the end point is where the chemistry says, with any factor and blank" (
     return
   }
 
-  true_ml = millimoles * F64(acid.protons()) * 10.0 / F64(factor) + F64(blank)
+  true_ml = sample.millimoles * F64(acid.protons()) * 10.0 / F64(factor) + F64(blank)
   expect series.ending is :assayed(_)
   for portion in series.portions {
-    expect_end_point(portion, (true_ml * 2000.0).round().to_int() else panic("it's finite"))
+    expect_end_point(portion.test, (true_ml * 2000.0).round().to_int() else panic("it's finite"))
   }
 }
 
@@ -149,7 +141,7 @@ test "every portion gets the same pre-dose, whatever the slack" (slack: Slack, s
   series = run_on(setup, predose: Predose { steps: 11_000 })
   expect series.ending is :assayed(_)
   for at, steps in [12_000, 11_400, 22_000] {
-    expect_end_point(series.portions[at], steps)
+    expect_end_point(series.portions[at].test, steps)
     expect series.portions[at].test.record.doses[..2].map(dose => dose.to.steps) == [11_000, 11_010]
   }
 }

@@ -1,31 +1,19 @@
 import ./bench { Bench, Breakdown, Setup }
 import ./chemistry { Acid, Sample }
+import ./fixtures { Lag, Noise, Slack, Titratable, steps_per_micromole }
+import ./fixtures { expect_end_point, poor_probe_in, sample_of }
 import ./hardware { Delay, Microvolts, Vessel }
 
-const steps_per_micromole = 20  // At 0.1 mol/L.
-
 type Micromoles = Int where 11 <= it <= 3000
-type Slack = Int where 0 <= it <= 200
 type Acidic = Int where 0 <= it < 11_000  // Thousandths of a pH.
 type Readings = List<Acidic> where it.size <= 12
 type Fills = Int where 1 <= it <= 18
 type Nearby = Int where -20 <= it <= 20  // Steps.
 type Seconds = Int where 0 <= it <= 700
 type Excess = Int where 11 <= it <= 500  // More millimoles than the beaker has room to neutralize.
-type Lag = Int where 0 <= it <= 8000  // Milliseconds.
-type Noise = Int where 0 <= it <= 120  // Microvolts.
 type Margin = Int where 200 <= it <= 12_000  // Steps.
 type Overshoot = Int where 1 <= it <= 1000  // Steps.
 type Share = Int where 1 <= it <= 120  // Percent.
-
-// How many molecules of titrant it takes to neutralize one of the acid.
-table Titratable | acid: Acid    | protons: Int {
-  hydrochloric   | :hydrochloric | 1
-  lactic         | :lactic       | 1
-  acetic         | :acetic       | 1
-  tartaric       | :tartaric     | 2
-  citric         | :citric       | 3
-}
 
 // Runs a test, and checks its count against what really reached the beaker. The count includes any
 // steps that slipped, so there mustn't be a result then.
@@ -37,28 +25,13 @@ fn run_on(setup: Setup, predose: Predose? = none) -> Test {
   test
 }
 
-// The answer has to be within 0.01 mL.
-fn expect_end_point(test: Test, true_steps: Int) {
-  :end_point(steps) = test.outcome else panic("no result: {test.outcome}")
-  expect (steps - true_steps).abs() <= 20
-}
-
-fn Titratable.needing(self, steps: Int) -> Sample {
-  Sample { acid: @acid, millimoles: F64(steps) / F64(@protons * 1000 * steps_per_micromole) }
-}
-
-// Citric acid has the broadest peak, so a reading that's a little out moves its end point the most.
-fn citric_needing(steps: Int) -> Sample {
-  Sample { acid: :citric, millimoles: F64(steps) / F64(3 * 1000 * steps_per_micromole) }
-}
-
 test "the end point is where the chemistry says" (
   kind: Titratable,
   micromoles: Micromoles,
   slack: Slack,
   seed: u8,
 ) {
-  sample = Sample { acid: kind.acid, millimoles: F64(micromoles) / 1000.0 }
+  sample = sample_of(kind.acid, micromoles)
   true_steps = micromoles * kind.protons * steps_per_micromole
   expect_end_point(run_on(Setup { sample, slack, seed }), true_steps)
 }
@@ -66,8 +39,7 @@ test "the end point is where the chemistry says" (
 test "however small the sample, a result is within 5% of the truth" {
   kind = each(Titratable.all)
   steps = each(0..=220)
-  millimoles = F64(steps) / F64(kind.protons * 1000 * steps_per_micromole)
-  test = run_on(Setup { sample: Sample { acid: kind.acid, millimoles } })
+  test = run_on(Setup { sample: kind.needing(steps) })
   if test.outcome is :end_point(found) { expect 20 * (found - steps).abs() <= steps }
 }
 
@@ -83,16 +55,17 @@ test "0.01 mmol is too little of an acid with one proton, and enough of one with
   expect run_on(Setup { sample: Sample { acid: kind.acid, millimoles: 0.01 } }).outcome == outcome
 }
 
+// Citric acid has the broadest peak, so a reading that's a little out moves its end point the most.
 test "a broad peak, where two doses are almost equally steep, is still located" {
   (micromoles, seed) = each((2881, 1), (2930, 30), (2333, 0))
-  sample = Sample { acid: :citric, millimoles: F64(micromoles) / 1000.0 }
+  sample = sample_of(:citric, micromoles)
   expect_end_point(run_on(Setup { sample, seed }), 3 * micromoles * steps_per_micromole)
 }
 
 test "a refill in the middle of a broad peak doesn't move the end point" {
   // The fifteenth fill runs out at 149,985 steps, and the eighteenth at 179,982.
   (steps, seed) = each((149_976, 42_072), (179_988, 7))
-  expect_end_point(run_on(Setup { sample: citric_needing(steps), seed }), steps)
+  expect_end_point(run_on(Setup { sample: Titratable.citric.needing(steps), seed }), steps)
 }
 
 test "the end point is right wherever a refill falls in the jump" (
@@ -101,7 +74,7 @@ test "the end point is right wherever a refill falls in the jump" (
   seed: u8,
 ) {
   steps = 9999 * fills + beyond
-  expect_end_point(run_on(Setup { sample: citric_needing(steps), seed }), steps)
+  expect_end_point(run_on(Setup { sample: Titratable.citric.needing(steps), seed }), steps)
 }
 
 test "slack makes no difference to the curve" {
@@ -147,7 +120,7 @@ test "whichever syringe loses steps, there's no result" (
   slack: Slack,
   seconds: Seconds,
 ) {
-  sample = Sample { acid: kind.acid, millimoles: F64(micromoles) / 1000.0 }
+  sample = sample_of(kind.acid, micromoles)
   test = run_on(Setup { sample, slack, breakdown: :slip, breaks_at: 1s * seconds })
   if test.outcome is :end_point(_) { expect test == run_on(Setup { sample, slack }) }
 }
@@ -173,7 +146,7 @@ test "a probe that freezes gets under 6 mL after its pH last moved" (
   micromoles: Micromoles,
   seconds: Seconds,
 ) {
-  sample = Sample { acid, millimoles: F64(micromoles) / 1000.0 }
+  sample = sample_of(acid, micromoles)
   record = run_on(Setup { sample, breakdown: :freeze, breaks_at: 1s * seconds }).record
   moved = record.doses.last_where(dose => (dose.to.ph - dose.from.ph).units.abs() > 1)
   expect record.burette.delivered - (moved?.to.steps else 0) < 6 * steps_per_ml
@@ -187,14 +160,14 @@ test "a working probe is never called dead, however much acid there is" (
   seed: u8,
 ) {
   sample = Sample { acid, millimoles: F64(millimoles) }
-  setup = Setup { sample, probe_lag: 1ms * lag, probe_noise: F64(noise) / 1000.0, seed }
+  setup = poor_probe_in(sample, lag, noise, seed)
   expect run_on(setup).outcome is :fault(:beaker_full | :off_scale | :never_settled(_))
 }
 
 test "the flattest curves that have been found don't pass for a dead probe" {
-  (lag, noise, seed) = each((8075ms, 0.126, 2456), (8085ms, 0.117, 1018), (8235ms, 0.118, 3459))
+  (lag, noise, seed) = each((8075, 126, 2456), (8085, 117, 1018), (8235, 118, 3459))
   sample = Sample { acid: :tartaric, millimoles: 500.0 }
-  setup = Setup { sample, probe_slope: 95.5, probe_lag: lag, probe_noise: noise, seed }
+  setup = Setup { ..poor_probe_in(sample, lag, noise, seed), probe_slope: 95.5 }
   expect run_on(setup).outcome == :fault(:beaker_full)
 }
 
@@ -306,7 +279,8 @@ test "a pre-dose that stops 0.1 mL short or more leaves the end point where the 
 }
 
 test "the highest reading that a pre-dose 0.1 mL short can leave still gets a result" (seed: u8) {
-  test = run_on(Setup { sample: citric_needing(180_200), seed }, Predose { steps: 180_000 })
+  test =
+    run_on(Setup { sample: Titratable.citric.needing(180_200), seed }, Predose { steps: 180_000 })
   expect test.record.doses[0].to.ph > 8.8
   expect_end_point(test, 180_200)
 }
@@ -342,19 +316,19 @@ test "an overshot pre-dose gives no result, with up to 8 s of lag and 0.12 mV of
   seed: u8,
 ) {
   sample = kind.needing(max(predose.steps - each(1, 30, 200, 1000), 0))
-  setup = Setup { sample, probe_lag: 1ms * lag, probe_noise: F64(noise) / 1000.0, seed }
+  setup = poor_probe_in(sample, lag, noise, seed)
   expect run_on(setup, predose).outcome is :fault(:no_jump_after_predose | :never_settled(_))
 }
 
 test "the most jump-like curves that have been found after a pre-dose give no result" {
   (acid, millimoles, steps, lag, noise, seed) = each(
-    (Acid.lactic, 7.2725, 146_672, 1500ms, 0.03, 9091),
-    (Acid.lactic, 0.4326, 9018, 7266ms, 0.1, 2711),
-    (Acid.citric, 1.28585, 77_380, 7141ms, 0.128, 9034),
-    (Acid.boric, 0.4336, 8572, 4879ms, 0.128, 2116),
+    (Acid.lactic, 7.2725, 146_672, 1500, 30, 9091),
+    (Acid.lactic, 0.4326, 9018, 7266, 100, 2711),
+    (Acid.citric, 1.28585, 77_380, 7141, 128, 9034),
+    (Acid.boric, 0.4336, 8572, 4879, 128, 2116),
   )
 
-  setup = Setup { sample: Sample { acid, millimoles }, probe_lag: lag, probe_noise: noise, seed }
+  setup = poor_probe_in(Sample { acid, millimoles }, lag, noise, seed)
   test = run_on(setup, Predose { steps })
   expect test.outcome == :fault(:no_jump_after_predose)
   expect curve.find_jump(test.record.doses, starts_with_predose: false) is not none
@@ -417,7 +391,7 @@ test "a late reading gives boric acid no result, wherever the pre-dose stops" (
 ) {
   // Its curve is most like a jump just before its end point, so that's always tried too.
   steps = micromoles * steps_per_micromole * each(percent, 95) / 100
-  sample = Sample { acid: :boric, millimoles: F64(micromoles) / 1000.0 }
+  sample = sample_of(:boric, micromoles)
   test = run_with_late_reading(sample, Predose { steps: max(steps, 200) })
   expect test.outcome == :fault(:no_jump_after_predose)
 }
@@ -457,7 +431,7 @@ test "a pre-dose doesn't get a working probe called dead" (lag: Lag, noise: Nois
   // This curve is the flattest. After 5 mL, it's compared with the first reading, which is high
   // while the probe is still coming down from its buffer.
   sample = Sample { acid: :tartaric, millimoles: 500.0 }
-  setup = Setup { sample, probe_lag: 1ms * lag, probe_noise: F64(noise) / 1000.0, seed }
+  setup = poor_probe_in(sample, lag, noise, seed)
   expect run_on(setup, Predose { steps: 10_000 }).outcome
     is :fault(:beaker_full | :never_settled(_))
 }
