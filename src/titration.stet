@@ -282,10 +282,11 @@ fn trace_curve(edit record: Record, predose: Predose?) {
     invariant is_sized_by_method(record.doses, predose)
     invariant every at in 0..record.doses.size - 1 { not is_unresponsive_at(record.doses, at) }
 
+    wanted = next_dose(record.doses, predose)
     if curve.has_stopped_responding(record.doses) { fail Fault.stopped_responding }
     room = beaker_room - record.burette.delivered
     if room <= 0 { fail Fault.beaker_full }
-    record.burette.dispense(min(next_dose(record.doses, predose), room))
+    record.burette.dispense(min(wanted, room))
 
     dose = Dose { from: latest, to: measure(calibration, record.burette.delivered) }
     record.doses.push(dose)
